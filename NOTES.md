@@ -1,0 +1,20 @@
+# Notes
+
+## Open questions
+- **May the winches turn at all while the gangway is in use?** Braked lines would tighten as the
+  river rises, so automatic tending goes on, but only to keep the hull where it is. Moving the hull
+  and turning a winch by hand both count as repositioning.
+- **Should a winch give way when the river alone overloads its line?** The spec only forbids
+  hauling. Giving way to a steady flood would lose the gangway and ease nothing, so the winch holds,
+  and the line is reported as overloaded.
+- **Does anyone need to reach the server from another machine?** The spec has no sign-in, and a UDP
+  sender can be forged, so it listens on the loopback address only.
+- **What are the real site's measurements?** The spec gives none, so ours are invented.
+
+## Rules that must always hold
+1. A winch never pays out its last reserved turns of line.
+2. A winch never hauls its own line, or any other, beyond the tension limit.
+3. Nobody can reposition the school while the gangway is in use.
+4. The line on a drum plus the line paid out is always that line's full length.
+5. A dragging anchor is reported, and one that holds never is.
+6. A datagram that comes twice or late never moves the school a second time.
