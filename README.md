@@ -1,0 +1,3 @@
+# Floating school mooring winches
+
+A UDP server that simulates four winches holding a floating classroom beside its gangway.
