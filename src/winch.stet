@@ -1,0 +1,44 @@
+// One winch's drum. Line is counted in whole millimeters, so that rounding can't lose any.
+
+pub const line_length_mm = 40_000
+const reserved_turns = 5
+const mm_per_turn = 800
+pub const reserve_mm = reserved_turns * mm_per_turn
+
+// The shackle at the line's end can't pass the fairlead.
+pub const min_paid_out_mm = 1_000
+
+pub type Winch { pub readonly on_drum_mm: Int, pub readonly paid_out_mm: Int }
+  claim @on_drum_mm + @paid_out_mm == 40_000
+  claim @on_drum_mm >= 4_000
+  claim @paid_out_mm >= 1_000
+
+// A length of line to pay out, or if it's negative, to haul in.
+pub type Turn = Int where -line_length_mm <= it <= line_length_mm
+
+// What can keep a winch from turning.
+pub type Limit = reserved_turns | end_of_line | tension_limit
+
+pub fn Winch.new(paid_out_mm: Int) -> Winch {
+  require min_paid_out_mm <= paid_out_mm <= line_length_mm - reserve_mm
+
+  Winch { on_drum_mm: line_length_mm - paid_out_mm, paid_out_mm }
+}
+
+// Returns the end of the drum's travel that this turn would pass, if any.
+pub fn Winch.limit_on(self, turn: Turn) -> Limit? {
+  if @on_drum_mm - turn < reserve_mm { return :reserved_turns }
+  if @paid_out_mm + turn < min_paid_out_mm { return :end_of_line }
+  none
+}
+
+// Makes the whole turn, or else makes none of it and says why.
+pub fn Winch.turn(edit self, turn: Turn) -> Limit? {
+  claim (result is none) == (1_000 <= old @paid_out_mm + turn <= 36_000)
+  claim @paid_out_mm == old @paid_out_mm + if result is none { turn } else { 0 }
+
+  if @limit_on(turn) is some(limit) { return limit }
+  @on_drum_mm -= turn
+  @paid_out_mm += turn
+  none
+}
