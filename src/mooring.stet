@@ -1,0 +1,144 @@
+// The simulated mooring as it really is. Winches turn only through `turn_winches`, which keeps to
+// the tension limit whatever it's asked to do.
+import ./hull { Rigging }
+import ./river { River }
+import ./site { Line, Vector, for_each_line }
+import ./winch { Limit, Turn, Winch }
+
+pub const tension_limit = 20_000  // newtons
+
+// An anchor that's pulled harder than it can hold drags in proportion to the excess.
+const usual_holding = 30_000
+const drag_per_newton = 2e-6    // meters a step
+const max_drag_per_step = 0.01  // meters
+
+// The most level pull, in newtons, that an anchor takes without moving.
+pub type Holding = Int where 0 <= it <= 1_000_000
+
+pub type Mooring {
+  pub readonly river: River,
+  pub readonly position: Vector,
+  pub readonly winches: [Winch; 4],
+  anchors: [Vector; 4],
+  holding: [Holding; 4] = [usual_holding; 4],
+}
+
+// What the school's instruments show. They can't see where the anchors really are.
+pub data Readings { river: River, position: Vector, winches: [Winch; 4], tensions: [Int; 4] }
+
+pub fn Mooring.new(river: River, position: Vector, winches: [Winch; 4]) -> Mooring {
+  anchors = for_each_line(line => line.charted_anchor())
+  var mooring = Mooring { river, position, winches, anchors }
+  mooring.position = mooring.resting_position()
+  mooring
+}
+
+pub fn lengths_paid_out(winches: [Winch; 4]) -> [F64; 4] {
+  for_each_line(line => site.to_meters(winches[Int(line)].paid_out_mm))
+}
+
+fn Mooring.rigging(self) -> Rigging {
+  Rigging { anchors: @anchors, lengths: lengths_paid_out(@winches) }
+}
+
+fn Mooring.resting_position(self) -> Vector { @rigging().settle(@position, @river) }
+
+// What each winch's load cell reads, in newtons.
+pub fn Mooring.tensions(self) -> [Int; 4] {
+  rigging = @rigging()
+  for_each_line(line => site.nearest_int(rigging.tension(line, @position, @river.level)))
+}
+
+pub fn Mooring.readings(self) -> Readings {
+  Readings { river: @river, position: @position, winches: @winches, tensions: @tensions() }
+}
+
+pub fn Mooring.set_holding(edit self, line: Line, holding: Holding) {
+  @holding[Int(line)] = holding
+}
+
+// One step of all that happens by itself: anchors drag, and the river moves toward `goal`.
+pub fn Mooring.drift(edit self, goal: River) {
+  claim @winches == old @winches
+
+  @anchors = for_each_line(line => @anchors[Int(line)] + @anchor_drag(line))
+  @river = @river.step_toward(goal)
+  @position = @resting_position()
+}
+
+fn Mooring.anchor_drag(self, line: Line) -> Vector {
+  pull = @rigging().pull(line, @position, @river.level)
+  excess = pull.length() - F64(@holding[Int(line)])
+  if excess <= 0.0 { return Vector.zero() }
+  pull.scale(-min(excess * drag_per_newton, max_drag_per_step) / pull.length())
+}
+
+// Makes each turn that's safe, and returns the limit that stopped each of the others.
+pub fn Mooring.turn_winches(edit self, turns: [Turn; 4]) -> [Limit?; 4] {
+  claim hauls_are_within_limit(old @winches, self)
+  claim every i in 0..4 {
+    has_turned((old @winches)[i], @winches[i], turns[i], result[i])
+  }
+
+  // Paying out comes first, since it could throw more load on a line that was just hauled.
+  var limits: [Limit?; 4] = [none; 4]
+  for i, turn in turns {
+    invariant every j in 0..4 {
+      if j < i and turns[j] > 0 {
+        has_turned((old @winches)[j], @winches[j], turns[j], limits[j])
+      } else {
+        @winches[j] == (old @winches)[j] and limits[j] is none
+      }
+    }
+
+    if turn > 0 { limits[i] = @turn_winch(i, turn) }
+  }
+
+  for i, turn in turns {
+    invariant every j in 0..4 {
+      if j < i or turns[j] >= 0 {
+        has_turned((old @winches)[j], @winches[j], turns[j], limits[j])
+      } else {
+        @winches[j] == (old @winches)[j]
+      }
+    }
+
+    if turn < 0 { limits[i] = @turn_winch(i, turn) }
+  }
+
+  limits
+}
+
+spec fn has_turned(before: Winch, after: Winch, turn: Int, limit: Limit?) -> Bool {
+  after.paid_out_mm == before.paid_out_mm + if limit is none { turn } else { 0 }
+}
+
+// Every line that's shorter than it was bears no more than the limit.
+pub spec fn hauls_are_within_limit(before: [Winch; 4], after: Mooring) -> Bool {
+  every i in 0..4 {
+    if after.winches[i].paid_out_mm < before[i].paid_out_mm { after.tensions()[i] <= 20_000 }
+  }
+}
+
+// Tries the turn on a copy, and keeps it only if it proves safe once the hull has settled.
+fn Mooring.turn_winch(edit self, index: Int, turn: Turn) -> Limit? {
+  require 0 <= index < 4
+  claim if result is not none { identical(self, old self) }
+  claim if result is none and turn < 0 { @tensions()[index] <= 20_000 }
+
+  // A haul never overloads another line, or adds to the load on one that the river has overloaded.
+  claim if turn < 0 {
+    every i in 0..4 { @tensions()[i] <= max(20_000, (old self).tensions()[i]) }
+  }
+
+  var trial = self
+  if trial.winches[index].turn(turn) is some(limit) { return limit }
+  trial.position = trial.resting_position()
+  if turn < 0 and not is_safe_haul(index, @tensions(), trial.tensions()) { return :tension_limit }
+  self = trial
+  none
+}
+
+fn is_safe_haul(hauled: Int, before: [Int; 4], after: [Int; 4]) -> Bool {
+  after[hauled] <= tension_limit and every i in 0..4 { after[i] <= max(tension_limit, before[i]) }
+}
