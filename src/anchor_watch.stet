@@ -1,0 +1,34 @@
+// Detects a dragging anchor from the instruments and the chart alone.
+import ./hull { Rigging }
+import ./mooring { Readings }
+import ./site { Line, Vector, for_each_line }
+
+// In meters. A small slip counts only if the hull is out of place too. A large one always does,
+// since anchors that drag against each other can leave the hull where it's expected.
+const position_tolerance = 0.02
+const small_slip = 0.05
+const large_slip = 0.2
+
+// Where the hull would rest, on these lengths of line, if every anchor were where it was laid.
+pub fn expected_position(readings: Readings) -> Vector {
+  charted = Rigging {
+    anchors: for_each_line(line => line.charted_anchor()),
+    lengths: mooring.lengths_paid_out(readings.winches),
+  }
+
+  charted.settle(readings.position, readings.river)
+}
+
+// How far the line, stretched by its measured tension, falls short of where its anchor was laid.
+// The anchor has moved at least that far.
+pub fn slip(readings: Readings, line: Line) -> F64 {
+  span = line.span(line.charted_anchor(), readings.position, readings.river.level).length()
+  length = site.to_meters(readings.winches[Int(line)].paid_out_mm)
+  max(span - hull.stretched_length(length, F64(readings.tensions[Int(line)])), 0.0)
+}
+
+pub fn slipping_anchors(readings: Readings) -> List<Line> {
+  position_error = (readings.position - expected_position(readings)).length()
+  threshold = if position_error > position_tolerance { small_slip } else { large_slip }
+  Line.all.filter(line => slip(readings, line) > threshold)
+}
