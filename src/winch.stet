@@ -8,6 +8,8 @@ pub const reserve_mm = reserved_turns * mm_per_turn
 // The shackle at the line's end can't pass the fairlead.
 pub const min_paid_out_mm = 1_000
 
+pub const max_turn_per_step = 10  // millimeters
+
 pub type Winch { pub readonly on_drum_mm: Int, pub readonly paid_out_mm: Int }
   claim @on_drum_mm + @paid_out_mm == 40_000
   claim @on_drum_mm >= 4_000

@@ -1,0 +1,63 @@
+// Works out which lines to pay out or take in. It only proposes turns, and the mooring decides
+// whether they're safe.
+import ./anchor_watch
+import ./balance
+import ./hull
+import ./mooring { Readings }
+import ./river { River }
+import ./site { Line, Vector, for_each_line }
+import ./winch { Turn, max_turn_per_step }
+
+// No line is left with less than this, in newtons, so none is slack when the current swings.
+const pretension = 2_000.0
+
+// The winches aim only this many meters ahead, which keeps the lines taut all through a long move.
+const lookahead = 0.25
+
+// In newtons a meter. See `shared_tensions`.
+const spring_stiffness = 10_000.0
+const tether_stiffness = 1.0
+
+// Returns the most even tensions (by the least sum of squares) that hold the hull at `position`.
+// Four equal springs in place of the lines would share the load in just that way, so this finds how
+// far those would give. A faint tether keeps the answer finite where no tensions can hold the hull.
+fn shared_tensions(position: Vector, river: River) -> [F64; 4] {
+  directions =
+    for_each_line(line => hull.pull_direction(line, line.charted_anchor(), position, river.level))
+  rest = balance.find_rest(Vector.zero(), give => {
+    var force = hull.drag(river.current) - give.scale(tether_stiffness)
+    for direction in directions { force += direction.scale(spring_tension(direction, give)) }
+
+    force
+  })
+
+  for_each_line(line => spring_tension(directions[Int(line)], rest))
+}
+
+fn spring_tension(direction: Vector, give: Vector) -> F64 {
+  max(pretension, -spring_stiffness * give.dot(direction))
+}
+
+// The millimeters of line that hold the hull at `position`, if the anchors have slipped this far.
+pub fn lengths_for(position: Vector, river: River, slips: [F64; 4] = [0.0; 4]) -> [Int; 4] {
+  tensions = shared_tensions(position, river)
+  for_each_line(line => {
+    span = line.span(line.charted_anchor(), position, river.level).length()
+    site.to_mm(hull.unstretched_length(span - slips[Int(line)], tensions[Int(line)]))
+  })
+}
+
+// Returns this step's turns, which bring the hull toward `goal` or keep it there.
+pub fn next_turns(readings: Readings, goal: Vector) -> [Turn; 4] {
+  slips = for_each_line(line => anchor_watch.slip(readings, line))
+  lengths = lengths_for(site.move_toward(readings.position, goal, lookahead), readings.river, slips)
+  in_step(for_each_line(line => lengths[Int(line)] - readings.winches[Int(line)].paid_out_mm))
+}
+
+// Slows all four winches alike, so that none runs ahead and fights the others.
+fn in_step(changes: [Int; 4]) -> [Turn; 4] {
+  var largest = max_turn_per_step
+  for change in changes { largest = max(largest, change.abs()) }
+
+  for_each_line<Turn>(line => changes[Int(line)] * max_turn_per_step / largest)
+}

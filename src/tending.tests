@@ -1,0 +1,27 @@
+import ./gangway
+import ./mooring { Mooring }
+import ./river { Bearing, LevelMm, SpeedMmPerSecond, current_of }
+import ./winch { Winch }
+
+expect in_step([3, -7, 0, 10]) == [3, -7, 0, 10]
+expect in_step([200, -100, 40, 0]) == [10, -5, 2, 0]
+
+test "the bow's lines share a strong current, and the stern's stay taut" {
+  tensions = shared_tensions(gangway.berth(2.0), River { current: current_of(3_000, 0) })
+  expect 12_500.0 < tensions[0] < 14_000.0 and 12_500.0 < tensions[1] < 14_000.0
+  expect tensions[2] == 2_000.0 and tensions[3] == 2_000.0
+}
+
+test "the planned lengths hold the hull at its berth, with no line slack" (
+  level: LevelMm,
+  speed: SpeedMmPerSecond,
+  bearing: Bearing,
+) {
+  water = River { level: site.to_meters(level), current: current_of(speed, bearing) }
+  berth = gangway.berth(water.level)
+  lengths = lengths_for(berth, water)
+  moored =
+    Mooring(water, Vector { x: 3.0, y: 8.0 }, for_each_line(line => Winch(lengths[Int(line)])))
+  expect (moored.position - berth).length() < 0.002
+  expect moored.tensions().all(tension => tension > 1_980)
+}
