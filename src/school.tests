@@ -1,0 +1,143 @@
+fn School.given(edit self, commands: [Command]) {
+  for command in commands { expect @obey(command) is none }
+}
+
+fn School.mm_from(self, station: Vector) -> Int { site.to_mm((@offset() - station).length()) }
+
+fn School.paid_out(self, line: Line) -> Int { @mooring.winches[Int(line)].paid_out_mm }
+
+test "the school keeps its berth as the river rises or falls and the current swings" {
+  var school = School()
+  level = each(0, 6_000)
+  school.given([:level(level)])
+  for bearing in [40, -40, 180, 0] {
+    school.given([:current(2_000, bearing)])
+    for _ in 0..101 {
+      school.advance(1s)
+      expect school.mm_from(Vector.zero()) <= 5
+      expect school.mooring.tensions().all(tension => 1_900 < tension < 15_000)
+    }
+  }
+
+  expect site.to_mm(school.mooring.river.level) == level
+  expect school.is_slipping == [false; 4]
+}
+
+test "a move reaches the farthest stations with every line taut" {
+  var school = School()
+  (along, out) = (each(-5_000, 5_000), each(-1_000, 5_000))
+  school.given([:move(along, out)])
+  for _ in 0..90 {
+    school.advance(1s)
+    expect school.mooring.tensions().all(tension => 1_500 < tension < 6_000)
+  }
+
+  expect school.mm_from(Vector { x: to_meters(along), y: to_meters(out) }) <= 2
+}
+
+test "the lines reach every station" (along: AlongMm, out: OutMm, level: LevelMm) {
+  water = River { level: to_meters(level), current: Vector.zero() }
+  position = gangway.berth(water.level) + Vector { x: to_meters(along), y: to_meters(out) }
+  expect tending.lengths_for(position, water).all(length => 1_000 <= length <= 36_000)
+}
+
+test "the school rides out a current that overloads its lines, and returns to its berth" {
+  var school = School()
+  school.given([:current(3_000, each(60, 90, -60))])
+  school.advance(120s)
+  expect school.mooring.tensions().any(tension => tension > 20_000)
+  expect school.stopped_by.has(:tension_limit)
+  expect gangway.is_landed(school.offset())
+  school.given([:current(500, 0)])
+  school.advance(90s)
+  expect school.mm_from(Vector.zero()) <= 2 and school.stopped_by == [none; 4]
+}
+
+test "a dragging anchor is reported, and the winches make up for it" {
+  var school = School()
+  weak = each(Line.all)
+  school.given([:holding(weak, 1_000)])
+  school.advance(30s)
+  expect Line.all.filter(line => school.is_slipping[Int(line)]) == [weak]
+  expect school.mm_from(Vector.zero()) <= 5
+
+  school.given([:holding(weak, 30_000), :pay(weak, 3_000)])
+  school.advance(30s)
+  expect school.is_slipping[Int(weak)]
+}
+
+test "winches turn by hand, together, at 10 cm a second" {
+  start = School()
+  var school = copy start
+  school.given([:pay(:bow_bank, 255), :haul(:stern_river, 50)])
+  school.advance(1s)
+  expect Line.all.map(line => school.paid_out(line) - start.paid_out(line)) == [100, 0, 0, -50]
+  school.advance(10s)
+  expect Line.all.map(line => school.paid_out(line) - start.paid_out(line)) == [255, 0, 0, -50]
+}
+
+test "an order past either end of the drum is refused" {
+  var school = School()
+  spare = 36_000 - school.paid_out(:stern_river)
+  expect school.obey(:pay(:stern_river, spare + 1)) == :limit(:reserved_turns)
+  expect school.obey(:haul(:stern_river, 30_000)) == :limit(:end_of_line)
+  school.given([:pay(:stern_river, spare)])
+  school.advance(90s)
+  expect school.mooring.winches[3].on_drum_mm == 4_000
+}
+
+test "a haul by hand ends at the tension limit" {
+  var school = School()
+  school.given([:haul(:bow_bank, 10_000)])
+  school.advance(60s)
+  expect 19_800 < school.mooring.tensions()[0] <= 20_000
+  expect school.stopped_by[0] == :tension_limit and school.orders == :manual([0; 4])
+}
+
+test "a move under way waits until the gangway is clear" {
+  var school = School()
+  school.given([:move(0, 900), :level(3_000)])
+  school.advance(3s)
+  school.given([:gangway_in_use])
+  boarded_at = school.offset()
+  expect school.obey(each(:move(0, 0), :pay(:bow_bank, 1), :haul(:bow_bank, 1), :reset))
+    == :gangway_in_use
+  school.advance(60s)
+  expect 0.1 < boarded_at.y < 0.8 and school.mm_from(boarded_at) <= 2
+  school.given([:gangway_clear])
+  school.advance(10s)
+  expect school.mm_from(Vector { x: 0.0, y: 0.9 }) <= 2
+}
+
+test "stop brakes the winches, and hold keeps the hull wherever the river has since put it" {
+  var school = School()
+  school.given([:gangway_in_use, :stop, :current(2_000, 0)])
+  school.advance(40s)
+  expect school.mooring.winches == School().mooring.winches
+  drifted_to = school.offset()
+  school.given([:hold])
+  school.advance(10s)
+  expect drifted_to.x > 0.1 and school.mm_from(drifted_to) <= 2
+}
+
+test "no run of commands breaks the simulation, or blames an anchor that's never overcome" (
+  commands: [Command; 6],
+) {
+  var school = School(), may_drag = [false; 4]
+  for command in commands {
+    _ = school.obey(command)
+    if command is :holding(line, _) { may_drag[Int(line)] = true }
+    school.advance(3s)
+  }
+
+  expect every i in 0..4 { may_drag[i] or not school.is_slipping[i] }
+}
+
+test "the simulation survives losing every anchor in a flood" {
+  var school = School()
+  for line in Line.all { school.given([:holding(line, 0)]) }
+
+  school.given([:current(3_000, each(0, -90)), :level(6_000)])
+  school.advance(10m)
+  expect not gangway.is_landed(school.offset()) and school.is_slipping == [true; 4]
+}
