@@ -8,8 +8,11 @@ import cli
 import io
 import net
 import serving
+import shared_state
 import tasks
 import ./protocol
+import ./school { step_time }
+import ./simulator { Shared, Simulator }
 
 const host: Host = "127.0.0.1"
 const max_request_size = 512
@@ -32,10 +35,7 @@ fn next_datagram(socket: net.Socket) -> tasks.Next<Datagram> {
 fn handle_datagram(socket: net.Socket, datagram: Datagram) {
   // Reply only to requests. Two servers that replied to each other's errors would never stop.
   request = protocol.parse(datagram.bytes) else return
-  reply = match request.body {
-    :ping => protocol.ok_reply(request.id)
-    :invalid(mistake) => protocol.error_reply(request.id, mistake.name)
-  }
+  reply = shared_state.change(Shared, (state, _) => state.answer(request))
 
   // If the reply is lost, the client asks again.
   _ = Udp.reply(socket, datagram.sender, reply)
@@ -53,11 +53,25 @@ fn serve(socket: net.Socket) -> Bool {
   tasks.is_canceled()
 }
 
+// Steps the simulation in real time until it's canceled. After a stall it doesn't race to catch up.
+fn keep_time() {
+  var due = Clock.monotonic() + step_time
+  while tasks.sleep(max(due - Clock.monotonic(), 0s)) is :woke {
+    shared_state.change(Shared, (state, _) => state.step())
+    due = max(due + step_time, Clock.monotonic())
+  }
+}
+
 fn main() -> u8 {
   options = cli.read<Options>("winches") catch e { return cli.report(e) }
   _serving = serving.begin()
   socket = net.listen_udp(host, options.port) catch e { return io.report(1, "winches: {e}") }
   Console.line("ready")
-  was_told_to_stop = tasks.cancel_when(() => serve(socket), () => { _ = Signal.wait_for_term() })
-  if was_told_to_stop { 0 } else { io.report(1, "winches: the socket failed") }
+  with Shared = shared_state.new(Simulator()) {
+    was_told_to_stop = tasks.cancel_when(
+      () => tasks.cancel_when(() => serve(socket), keep_time),
+      () => { _ = Signal.wait_for_term() },
+    )
+    if was_told_to_stop { 0 } else { io.report(1, "winches: the socket failed") }
+  }
 }

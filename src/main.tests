@@ -1,5 +1,6 @@
 // These tests run the real main on a simulated network and clock.
-import server/scenarios { checkpoint, send_sigterm, udp_connect_to, write_bytes }
+import json
+import server/scenarios { checkpoint, send_sigterm, udp_connect_to, wait, write_bytes }
 
 with scenarios
 
@@ -9,6 +10,11 @@ fn with_server(scenario: fn()) { scenarios.run(main, settings: ["--port", "8090"
 fn send(client: Str, request: [u8]) -> Text {
   udp_connect_to(client, 8090)
   write_bytes(client, request, 1s).bytes().utf8_lossy().trim()
+}
+
+// Polls, and returns the JSON of one part of the status.
+fn poll(part: Str) -> Text {
+  json.parse(send("monitor", "1 status")).at("status").at(part).json()
 }
 
 test "a reply carries its request's id" {
@@ -32,5 +38,27 @@ test "the server stops cleanly when it's told to" {
     since = checkpoint()
     send_sigterm()
     expect since.exit_codes() == [0]
+  })
+}
+
+test "a poll reports the school at its berth" {
+  with_server(() => {
+    expect poll("mode") == `"automatic"`
+    expect poll("river") == `{"level_mm":2000,"current_mm_s":{"along":500,"out":0}}`
+    expect poll("gangway") == `{"angle_deg":-5.74,"landed":true,"in_use":false}`
+    expect poll("slipping") == "[]"
+    winches = json.parse(poll("winches"))
+    for i, name in ["bow_bank", "bow_river", "stern_bank", "stern_river"] {
+      winch = winches.root().item(i)
+      expect winch.at("name").text() == name and 1_980 < winch.at("tension_n").int() < 2_500
+      expect winch.at("paid_out_mm").int() + winch.at("on_drum_mm").int() == 40_000
+    }
+  })
+}
+
+test "the simulation keeps time while nobody polls" {
+  with_server(() => {
+    wait(10s)
+    expect poll("time_ms").to_int() is some(10_000..=10_200)
   })
 }
