@@ -1,4 +1,4 @@
-// winches --port PORT
+// winches --port PORT [--paused]
 //
 // Simulates the mooring winches of a floating school, for clients that poll and command them over
 // UDP. It listens only on this machine, since nobody signs in, and since on an open network its
@@ -19,6 +19,7 @@ const max_request_size = 512
 
 data Options is cli.Cli {
   port: net.Port,  // the UDP port to listen at, on this machine
+  paused: Bool,    // let time pass only by `advance` requests
 }
 
 data Datagram { sender: net.Peer, bytes: List<u8> }
@@ -69,7 +70,11 @@ fn main() -> u8 {
   Console.line("ready")
   with Shared = shared_state.new(Simulator()) {
     was_told_to_stop = tasks.cancel_when(
-      () => tasks.cancel_when(() => serve(socket), keep_time),
+      () => if options.paused {
+        serve(socket)
+      } else {
+        tasks.cancel_when(() => serve(socket), keep_time)
+      },
       () => { _ = Signal.wait_for_term() },
     )
     if was_told_to_stop { 0 } else { io.report(1, "winches: the socket failed") }

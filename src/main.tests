@@ -6,15 +6,29 @@ with scenarios
 
 fn with_server(scenario: fn()) { scenarios.run(main, settings: ["--port", "8090"], scenario) }
 
+fn with_paused_server(scenario: fn()) {
+  scenarios.run(main, settings: ["--port", "8090", "--paused"], scenario)
+}
+
 // Sends a datagram, and returns the reply, which is empty if none came.
 fn send(client: Str, request: [u8]) -> Text {
   udp_connect_to(client, 8090)
   write_bytes(client, request, 1s).bytes().utf8_lossy().trim()
 }
 
+// Sends a request, and returns "ok" or the error.
+fn ask(client: Str, request: Str) -> Text {
+  reply = json.parse(send(client, request))
+  if reply.at("ok").bool() { "ok" } else { reply.at("error").text() }
+}
+
 // Polls, and returns the JSON of one part of the status.
 fn poll(part: Str) -> Text {
   json.parse(send("monitor", "1 status")).at("status").at(part).json()
+}
+
+fn winch_field(index: Int, field: Str) -> Text {
+  json.parse(poll("winches")).root().item(index).at(field).json()
 }
 
 test "a reply carries its request's id" {
@@ -60,5 +74,71 @@ test "the simulation keeps time while nobody polls" {
   with_server(() => {
     wait(10s)
     expect poll("time_ms").to_int() is some(10_000..=10_200)
+  })
+}
+
+test "a paused server moves only when it's advanced" {
+  with_paused_server(() => {
+    expect ask("a", "1 level 3000") == "ok" and ask("a", "2 current 1000 90") == "ok"
+    wait(10s)
+    expect poll("time_ms") == "0"
+    expect ask("a", "3 advance 60") == "ok"
+    expect poll("time_ms") == "60000"
+    expect poll("river") == `{"level_mm":2600,"current_mm_s":{"along":0,"out":1000}}`
+    expect poll("gangway") == `{"angle_deg":-2.29,"landed":true,"in_use":false}`
+  })
+}
+
+test "no client can reposition the school while another has the gangway in use" {
+  with_paused_server(() => {
+    expect ask("door", "1 gangway in_use") == "ok"
+    for i, command in ["move 0 2000", "pay bow_bank 10", "haul stern_river 10", "reset"] {
+      expect ask("helm", "{i} {command}") == "gangway_in_use"
+    }
+
+    expect poll("gangway") == `{"angle_deg":-5.74,"landed":true,"in_use":true}`
+    expect ask("door", "2 gangway clear") == "ok"
+    expect ask("helm", "5 move -500 2000") == "ok" and ask("helm", "6 advance 30") == "ok"
+    at = `{"along":-500,"out":2000}`
+    expect poll("hull") == "\{\"station_mm\":{at},\"expected_mm\":{at},\"measured_mm\":{at}}"
+    expect poll("gangway") == `{"angle_deg":-5.74,"landed":false,"in_use":false}`
+  })
+}
+
+test "winches that are worked by hand keep to their limits" {
+  with_paused_server(() => {
+    expect ask("a", "1 pay bow_river 9000") == "reserved_turns"
+    expect ask("a", "2 haul bow_river 30000") == "end_of_line"
+    expect ask("a", "3 haul bow_river 9000") == "ok" and ask("a", "4 advance 60") == "ok"
+    expect poll("mode") == `"manual"` and winch_field(1, "stopped_by") == `"tension_limit"`
+    expect winch_field(1, "overloaded") == "false"
+    expect ask("a", "5 current 3000 0") == "ok" and ask("a", "6 advance 60") == "ok"
+    expect winch_field(1, "overloaded") == "true"
+    expect ask("a", "7 hold") == "ok" and poll("mode") == `"automatic"`
+    expect ask("a", "8 stop") == "ok" and poll("mode") == `"manual"`
+  })
+}
+
+test "a poll names a dragging anchor, until a reset" {
+  with_paused_server(() => {
+    at_start = send("a", "0 status")
+    expect ask("a", "1 holding bow_river 1000") == "ok" and ask("a", "2 advance 30") == "ok"
+    expect poll("slipping") == `["bow_river"]`
+    expect winch_field(1, "anchor_slip_mm").to_int() is some(500..=1_000)
+
+    // The shortened line would pull the hull upstream, if its anchor were where it was laid.
+    hull = json.parse(poll("hull"))
+    expect hull.at("expected_mm").at("along").int() < -100
+    expect hull.at("measured_mm").at("along").int().abs() <= 5
+    expect ask("a", "3 reset") == "ok" and send("a", "0 status") == at_start
+  })
+}
+
+test "a move that races with boarding never shifts the hull" {
+  with_paused_server(() => {
+    requests = ["1 move 0 5000", "1 gangway in_use", "1 haul bow_bank 2000"]
+    replies = simulate(only: [], () => tasks.map_index(3, i => ask("client-{i}", requests[i])))
+    expect replies[1] == "ok" and ask("a", "1 advance 10") == "ok"
+    expect poll("hull").ends_with(`"measured_mm":{"along":0,"out":0}}`)
   })
 }

@@ -1,11 +1,20 @@
 // What goes over the wire. A request is a line of words that begins with an id, and its reply is a
 // line of JSON with the same id.
 import json { Json }
+import ./mooring { Holding }
+import ./river { Bearing, LevelMm, SpeedMmPerSecond }
+import ./school { AlongMm, Command, LengthMm, OutMm, Refusal }
+import ./site { Line }
 import ./status { Status }
 
 pub data Request { id: Int, body: Body }
-pub type Body = ping | status | invalid(Mistake)
-pub type Mistake = unknown_command
+pub type Body = ping | status | change(Change) | invalid(Mistake)
+pub type Change = command(Command) | advance(AdvanceSeconds)
+pub type Mistake = unknown_command | bad_argument
+pub type Outcome = done | refused(Refusal)
+
+// Other clients wait while the simulation skips ahead, so one request can only skip so far.
+pub type AdvanceSeconds = Int where 1 <= it <= 60
 
 // Returns none if the datagram doesn't begin with an id, and so isn't meant for this server.
 pub fn parse(datagram: [u8]) -> Request? {
@@ -19,9 +28,33 @@ fn parse_body(words: [Str]) -> Body fails Mistake {
   match words {
     ["ping"] => :ping
     ["status"] => :status
+    ["advance", seconds] => :change(:advance(valid(AdvanceSeconds.of(number(seconds)))))
+    else => :change(:command(parse_command(words)))
+  }
+}
+
+fn parse_command(words: [Str]) -> Command fails Mistake {
+  match words {
+    ["move", along, out] => :move(valid(AlongMm.of(number(along))), valid(OutMm.of(number(out))))
+    ["pay", name, mm] => :pay(valid(Line.from_name(name)), valid(LengthMm.of(number(mm))))
+    ["haul", name, mm] => :haul(valid(Line.from_name(name)), valid(LengthMm.of(number(mm))))
+    ["stop"] => :stop
+    ["hold"] => :hold
+    ["gangway", "in_use"] => :gangway_in_use
+    ["gangway", "clear"] => :gangway_clear
+    ["level", mm] => :level(valid(LevelMm.of(number(mm))))
+    ["current", speed, bearing] =>
+      :current(valid(SpeedMmPerSecond.of(number(speed))), valid(Bearing.of(number(bearing))))
+    ["holding", name, newtons] =>
+      :holding(valid(Line.from_name(name)), valid(Holding.of(number(newtons))))
+    ["reset"] => :reset
     else => fail :unknown_command
   }
 }
+
+fn number(word: Str) -> Int { valid(word.to_int()) }
+
+fn valid<T: Plain>(argument: T?) -> T { argument else fail Mistake.bad_argument }
 
 data Reply is Json { id: Int, ok: Bool, error: Text? = none, status: Status? = none }
 
@@ -34,3 +67,11 @@ pub fn status_reply(id: Int, report: Status) -> Text {
 }
 
 pub fn error_reply(id: Int, error: Str) -> Text { Reply { id, ok: false, error }.line() }
+
+pub fn outcome_reply(id: Int, outcome: Outcome) -> Text {
+  match outcome {
+    :done => ok_reply(id)
+    :refused(:gangway_in_use) => error_reply(id, "gangway_in_use")
+    :refused(:limit(limit)) => error_reply(id, limit.name)
+  }
+}
