@@ -36,7 +36,8 @@ fn next_datagram(socket: net.Socket) -> tasks.Next<Datagram> {
 fn handle_datagram(socket: net.Socket, datagram: Datagram) {
   // Reply only to requests. Two servers that replied to each other's errors would never stop.
   request = protocol.parse(datagram.bytes) else return
-  reply = shared_state.change(Shared, (state, _) => state.answer(request))
+  now = Clock.monotonic()
+  reply = shared_state.change(Shared, (state, _) => state.answer(datagram.sender, request, now))
 
   // If the reply is lost, the client asks again.
   _ = Udp.reply(socket, datagram.sender, reply)
@@ -68,7 +69,7 @@ fn main() -> u8 {
   _serving = serving.begin()
   socket = net.listen_udp(host, options.port) catch e { return io.report(1, "winches: {e}") }
   Console.line("ready")
-  with Shared = shared_state.new(Simulator()) {
+  with Shared = shared_state.new(Simulator(), Simulator.visit_tables) {
     was_told_to_stop = tasks.cancel_when(
       () => if options.paused {
         serve(socket)

@@ -142,3 +142,46 @@ test "a move that races with boarding never shifts the hull" {
     expect poll("hull").ends_with(`"measured_mm":{"along":0,"out":0}}`)
   })
 }
+
+test "a repeated datagram gets the same answer, and is carried out once" {
+  with_paused_server(() => {
+    before = winch_field(0, "paid_out_mm").to_int() else panic("it's a number")
+    for i in 0..3 {
+      expect ask("a", "1 pay bow_bank 100") == "ok" and ask("clock", "{i} advance 2") == "ok"
+    }
+
+    expect winch_field(0, "paid_out_mm") == "{before + 100}"
+    expect ask("clock", "2 advance 2") == "ok" and poll("time_ms") == "6000"
+  })
+}
+
+test "a copy of a refused move is still refused once the gangway is clear" {
+  with_paused_server(() => {
+    expect ask("door", "1 gangway in_use") == "ok"
+    expect ask("helm", "1 move 0 900") == "gangway_in_use"
+    expect ask("door", "2 gangway clear") == "ok"
+    expect ask("helm", "1 move 0 900") == "gangway_in_use"
+  })
+}
+
+test "an overtaken command is stale, unless it halts the school" {
+  with_paused_server(() => {
+    expect ask("a", "9 move 0 900") == "ok"
+    expect ask("a", "8 gangway in_use") == "ok" and ask("a", "5 stop") == "ok"
+    expect ask("a", "7 gangway clear") == "stale" and ask("a", "9 gangway clear") == "stale"
+    expect poll("gangway").ends_with(`"in_use":true}`) and poll("mode") == `"manual"`
+    expect ask("a", "1 status") == "ok"
+  })
+}
+
+test "a sender may start its ids again a minute after its last change" {
+  with_paused_server(() => {
+    expect ask("b", "1 hold") == "ok"
+    wait(30s)
+    expect ask("a", "9 hold") == "ok"
+    wait(59s)
+    expect ask("a", "1 hold") == "stale"
+    wait(1s)
+    expect ask("a", "1 hold") == "ok"
+  })
+}

@@ -11,7 +11,7 @@ pub data Request { id: Int, body: Body }
 pub type Body = ping | status | change(Change) | invalid(Mistake)
 pub type Change = command(Command) | advance(AdvanceSeconds)
 pub type Mistake = unknown_command | bad_argument
-pub type Outcome = done | refused(Refusal)
+pub type Outcome = done | refused(Refusal) | stale | busy
 
 // Other clients wait while the simulation skips ahead, so one request can only skip so far.
 pub type AdvanceSeconds = Int where 1 <= it <= 60
@@ -73,5 +73,7 @@ pub fn outcome_reply(id: Int, outcome: Outcome) -> Text {
     :done => ok_reply(id)
     :refused(:gangway_in_use) => error_reply(id, "gangway_in_use")
     :refused(:limit(limit)) => error_reply(id, limit.name)
+    :stale => error_reply(id, "stale")
+    :busy => error_reply(id, "busy")
   }
 }

@@ -1,24 +1,48 @@
 // The state that all clients share, and the answer to each request.
-import shared_state { SharedState }
+import net
+import shared_state { SharedState, Visitor }
 import ./protocol { Change, Outcome, Request }
 import ./school { School }
+import ./senders { Attempt, Senders }
 import ./status { status_of }
 
 pub shared port Shared = SharedState<Simulator>
 
-pub type Simulator { school: School }
+pub type Simulator { school: School, senders: Senders }
 
-pub fn Simulator.new() -> Simulator { Simulator { school: School() } }
+pub fn Simulator.new() -> Simulator { Simulator { school: School(), senders: Senders() } }
+
+pub fn Simulator.visit_tables(edit self, edit visitor: Visitor) {
+  @senders.visit_tables(edit visitor)
+}
 
 pub fn Simulator.step(edit self) { @school.step() }
 
-pub fn Simulator.answer(edit self, request: Request) -> Text {
+pub fn Simulator.answer(edit self, sender: net.Peer, request: Request, now: MonotonicTime) -> Text {
   match request.body {
     :ping => protocol.ok_reply(request.id)
     :status => protocol.status_reply(request.id, status_of(@school))
-    :change(change) => protocol.outcome_reply(request.id, @apply(change))
+    :change(change) => {
+      outcome = @apply_once(Attempt { sender, id: request.id, change, time: now })
+      protocol.outcome_reply(request.id, outcome)
+    }
     :invalid(mistake) => protocol.error_reply(request.id, mistake.name)
   }
+}
+
+fn Simulator.apply_once(edit self, attempt: Attempt) -> Outcome {
+  claim if attempt.change is :command(:gangway_in_use) { @school.is_gangway_in_use() }
+
+  @senders.forget_old(attempt.time)
+  if @senders.screen(attempt) is some(answer) {
+    // It's safer to halt for an old message than to ignore one that was only overtaken.
+    is_halt = attempt.change is :command(:stop | :gangway_in_use)
+    return if is_halt { @apply(attempt.change) } else { answer }
+  }
+
+  outcome = @apply(attempt.change)
+  @senders.remember(attempt, outcome)
+  outcome
 }
 
 fn Simulator.apply(edit self, change: Change) -> Outcome {
