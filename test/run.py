@@ -1,0 +1,85 @@
+#!/usr/bin/env python3
+"""Tries the built server with real sockets, a real clock and its largest inputs."""
+import contextlib
+import json
+import os
+import socket
+import subprocess
+import time
+
+PORT = int(os.environ["PORT"])
+
+
+@contextlib.contextmanager
+def server(*flags):
+    command = [os.environ["PROGRAM"], "--port", str(PORT), *flags]
+    with subprocess.Popen(command, stdout=subprocess.PIPE) as process:
+        try:
+            assert process.stdout.readline() == b"ready\n"
+            yield
+            process.terminate()
+            assert process.wait(10) == 0
+        finally:
+            process.kill()
+
+
+def connect(source="127.0.0.1"):
+    client = socket.socket(socket.AF_INET, socket.SOCK_DGRAM)
+    client.settimeout(10)
+    client.bind((source, 0))
+    client.connect(("127.0.0.1", PORT))
+    return client
+
+
+def ask(client, request):
+    client.send(request.encode())
+    return json.loads(client.recv(65535))
+
+
+def keeps_real_time():
+    with server(), connect() as client:
+        started = time.monotonic()
+        before = ask(client, "1 status")["status"]["time_ms"]
+        time.sleep(2)
+        passed = ask(client, "2 status")["status"]["time_ms"] - before
+        assert 1000 <= passed <= (time.monotonic() - started) * 1000 + 200, passed
+
+
+def takes_the_largest_requests():
+    with server("--paused"), connect() as client:
+        client.send(b"1 ping".ljust(65507))
+        assert ask(client, "2 ping".ljust(512)) == {"id": 2, "ok": True}
+        commands = ["level 6000", "current 3000 60", "move 5000 5000", "holding bow_bank 0"]
+        for i, command in enumerate(commands + ["advance 60"] * 10):
+            assert ask(client, f"{i} {command}")["ok"], command
+
+        # Even with alarms on, the status fits in one Ethernet frame.
+        client.send(f"{2**63 - 1} status".encode())
+        reply = client.recv(65535)
+        assert len(reply) <= 1472 and "bow_bank" in json.loads(reply)["status"]["slipping"]
+
+
+def obeys_concurrent_repeats_once():
+    with server("--paused"), contextlib.ExitStack() as stack:
+        clients = [stack.enter_context(connect()) for _ in range(40)]
+        for client in clients * 2:
+            client.send(b"1 advance 1")
+        for client in clients * 2:
+            assert json.loads(client.recv(65535))["ok"]
+        assert ask(clients[0], "2 status")["status"]["time_ms"] == 40_000
+
+
+def still_halts_when_full_of_senders():
+    with server("--paused"), connect() as latecomer:
+        for i in range(100_000):
+            with connect(f"127.{1 + (i >> 16)}.{(i >> 8) & 255}.{i & 255}") as client:
+                assert ask(client, "1 level 2000")["ok"]
+        assert ask(latecomer, "1 move 0 100")["error"] == "busy"
+        assert ask(latecomer, "2 gangway in_use")["ok"]
+        assert ask(latecomer, "3 status")["status"]["gangway"]["in_use"]
+
+
+keeps_real_time()
+takes_the_largest_requests()
+obeys_concurrent_repeats_once()
+still_halts_when_full_of_senders()
