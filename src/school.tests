@@ -141,3 +141,33 @@ test "the simulation survives losing every anchor in a flood" {
   school.advance(10m)
   expect not gangway.is_landed(school.offset()) and school.is_slipping == [true; 4]
 }
+
+// Leaves the lines as the commands put them, and then tends them with the gangway in use.
+fn expect_hold_keeps_hull_still(commands: [Command]) {
+  var school = School()
+  for command in commands { _ = school.obey(command) }
+
+  school.advance(80s)
+  school.given([:gangway_in_use, :hold])
+  boarded_at = school.offset()
+  for _ in 0..120 {
+    school.advance(1s)
+    expect school.mm_from(boarded_at) <= 100
+  }
+}
+
+test "taking up a slack line doesn't shift the hull under a gangway that's in use" {
+  expect_hold_keeps_hull_still([
+    :haul(:stern_bank, 6_377),
+    :pay(:bow_bank, 7_093),
+    :current(1_069, 94),
+  ])
+}
+
+test "the hull stays still whichever line was slack or tight" {
+  expect_hold_keeps_hull_still([
+    :haul(each(Line.all), 3_000),
+    :pay(each(Line.all), 7_000),
+    :current(each(0, 1_200), each(0, 90, -90)),
+  ])
+}

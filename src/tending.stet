@@ -49,9 +49,20 @@ pub fn lengths_for(position: Vector, river: River, slips: [F64; 4] = [0.0; 4]) -
 
 // Returns this step's turns, which bring the hull toward `goal` or keep it there.
 pub fn next_turns(readings: Readings, goal: Vector) -> [Turn; 4] {
+  // Slack is taken up first. Easing the loaded lines any sooner would let the hull sag away.
+  take_ups =
+    for_each_line<Turn>(line => if has_slack(readings, line) { -max_turn_per_step } else { 0 })
+  if take_ups != [0; 4] { return take_ups }
+
   slips = for_each_line(line => anchor_watch.slip(readings, line))
   lengths = lengths_for(site.move_toward(readings.position, goal, lookahead), readings.river, slips)
   in_step(for_each_line(line => lengths[Int(line)] - readings.winches[Int(line)].paid_out_mm))
+}
+
+// This goes by length and not by tension, since it takes none to tow the hull through still water.
+fn has_slack(readings: Readings, line: Line) -> Bool {
+  span = line.span(line.charted_anchor(), readings.position, readings.river.level).length()
+  readings.winches[Int(line)].paid_out_mm - site.to_mm(span) > max_turn_per_step
 }
 
 // Slows all four winches alike, so that none runs ahead and fights the others.
