@@ -67,7 +67,9 @@ pub fn School.obey(edit self, command: Command) -> Refusal? {
     == ((old self).is_gangway_in_use()
       and command is :move(_, _) | :pay(_, _) | :haul(_, _) | :reset)
   claim if result is not none { identical(self, old self) }
-  claim if command is :gangway_in_use { @is_gangway_in_use() }
+  claim if command is :gangway_in_use and not (old self).is_gangway_in_use() {
+    identical(@boarding_station, some((old self).offset()))
+  }
 
   // Until the gangway is clear, no command shifts the hull, or gives it somewhere new to go.
   claim if (old self).is_gangway_in_use() and command is not :gangway_clear {

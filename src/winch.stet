@@ -10,6 +10,7 @@ pub const min_paid_out_mm = 1_000
 
 pub const max_turn_per_step = 10  // millimeters
 
+// The claims spell out their numbers, so that a slip in a constant above breaks a proof.
 pub type Winch { pub readonly on_drum_mm: Int, pub readonly paid_out_mm: Int }
   claim @on_drum_mm + @paid_out_mm == 40_000
   claim @on_drum_mm >= 4_000
