@@ -17,4 +17,11 @@
 3. Nobody can reposition the school while the gangway is in use.
 4. The line on a drum plus the line paid out is always that line's full length.
 5. A dragging anchor is reported, and one that holds never is.
-6. A datagram that comes twice or late never moves the school a second time.
+6. A datagram that comes twice, or up to a minute late, never moves the school a second time.
+
+## Other rules
+- Automatic tending keeps at least 2 kN on every line. While any line is slack, it only takes up slack.
+- A `pay` or `haul` replaces that winch's unfinished order, and leaves the other winches' orders alone.
+- A haul is also stopped if it would add to the load on a line that's already overloaded.
+- The bank stops a hull that's set against it.
+- If the process is stalled, simulated time falls behind and doesn't catch up.
