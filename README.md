@@ -87,9 +87,9 @@ In src/, `hull` and `balance` have the physics, and `mooring` and `winch` enforc
   20 kN, or adds to one that's over. This is checked on every haul, by trying it on a copy first, and
   what's proved is that no step skips the check. Working out the tensions is only tested.
 - `move`, `pay`, `haul` and `reset` are refused with `gangway_in_use` exactly when it's in use, and a
-  refused command leaves the school as it was. While it's in use no winch turns by hand, and the
-  station that's kept is where the hull was at `gangway in_use` or at a later `hold`. That the
-  winches really keep it there is only tested.
+  refused command leaves the school as it was. While it's in use no winch turns by hand, and no
+  command can set the station to keep to anywhere but where the hull already is. That the winches
+  really keep it there is only tested.
 
 The balance of forces, the sharing of strain, the detection of slip, the wire format, and the
 handling of repeated and late datagrams are only tested. Overflow and indexes are checked at run
