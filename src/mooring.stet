@@ -22,26 +22,34 @@ pub type Mooring {
   anchors: [Vector; 4],
   holding: [Holding; 4] = [usual_holding; 4],
 }
+  // The hull has always settled on these lines in this river, so no tension is ever read too soon.
+  claim any start: Vector {
+    identical(@position, rigging_of(@anchors, @winches).settle(start, @river))
+  }
 
 // What the school's instruments show. They can't see where the anchors really are.
 pub data Readings { river: River, position: Vector, winches: [Winch; 4], tensions: [Int; 4] }
 
 pub fn Mooring.new(river: River, position: Vector, winches: [Winch; 4]) -> Mooring {
   anchors = for_each_line(line => line.charted_anchor())
-  var mooring = Mooring { river, position, winches, anchors }
-  mooring.position = mooring.resting_position()
-  mooring
+  resting_position = rigging_of(anchors, winches).settle(position, river)
+  Mooring { river, position: resting_position, winches, anchors }
 }
 
 pub fn lengths_paid_out(winches: [Winch; 4]) -> [F64; 4] {
   for_each_line(line => site.to_meters(winches[Int(line)].paid_out_mm))
 }
 
-fn Mooring.rigging(self) -> Rigging {
-  Rigging { anchors: @anchors, lengths: lengths_paid_out(@winches) }
+fn rigging_of(anchors: [Vector; 4], winches: [Winch; 4]) -> Rigging {
+  Rigging { anchors, lengths: lengths_paid_out(winches) }
 }
 
-fn Mooring.resting_position(self) -> Vector { @rigging().settle(@position, @river) }
+fn Mooring.rigging(self) -> Rigging { rigging_of(@anchors, @winches) }
+
+// Returns the mooring once the hull has settled on these lengths of line.
+fn Mooring.with_winches(self, winches: [Winch; 4]) -> Mooring {
+  Mooring { ..self, winches, position: rigging_of(@anchors, winches).settle(@position, @river) }
+}
 
 // What each winch's load cell reads, in newtons.
 pub fn Mooring.tensions(self) -> [Int; 4] {
@@ -63,7 +71,7 @@ pub fn Mooring.drift(edit self, goal: River) {
 
   @anchors = for_each_line(line => @anchors[Int(line)] + @anchor_drag(line))
   @river = @river.step_toward(goal)
-  @position = @resting_position()
+  @position = rigging_of(@anchors, @winches).settle(@position, @river)
 }
 
 fn Mooring.anchor_drag(self, line: Line) -> Vector {
@@ -131,9 +139,9 @@ fn Mooring.turn_winch(edit self, index: Int, turn: Turn) -> Limit? {
     every i in 0..4 { @tensions()[i] <= max(20_000, (old self).tensions()[i]) }
   }
 
-  var trial = self
-  if trial.winches[index].turn(turn) is some(limit) { return limit }
-  trial.position = trial.resting_position()
+  var winches = copy @winches
+  if winches[index].turn(turn) is some(limit) { return limit }
+  trial = @with_winches(winches)
   if turn < 0 and not is_safe_haul(index, @tensions(), trial.tensions()) { return :tension_limit }
   self = trial
   none
