@@ -66,12 +66,13 @@ pub fn Mooring.set_holding(edit self, line: Line, holding: Holding) {
 }
 
 // One step of all that happens by itself: anchors drag, and the river moves toward `goal`.
-pub fn Mooring.drift(edit self, goal: River) {
-  claim @winches == old @winches
+pub fn Mooring.drifted(self, goal: River) -> Mooring {
+  claim result.winches == @winches
 
-  @anchors = for_each_line(line => @anchors[Int(line)] + @anchor_drag(line))
-  @river = @river.step_toward(goal)
-  @position = rigging_of(@anchors, @winches).settle(@position, @river)
+  anchors = for_each_line(line => @anchors[Int(line)] + @anchor_drag(line))
+  river = @river.step_toward(goal)
+  position = rigging_of(anchors, @winches).settle(@position, river)
+  Mooring { ..self, anchors, river, position }
 }
 
 fn Mooring.anchor_drag(self, line: Line) -> Vector {
@@ -84,24 +85,14 @@ fn Mooring.anchor_drag(self, line: Line) -> Vector {
 // Makes each turn that's safe, and returns the limit that stopped each of the others.
 pub fn Mooring.turn_winches(edit self, turns: [Turn; 4]) -> [Limit?; 4] {
   claim hauls_are_within_limit(old @winches, self)
+  claim hauls_overload_no_line(old self, self)
   claim every i in 0..4 {
     has_turned((old @winches)[i], @winches[i], turns[i], result[i])
   }
 
   // Paying out comes first, since it could throw more load on a line that was just hauled.
-  var limits: [Limit?; 4] = [none; 4]
-  for i, turn in turns {
-    invariant every j in 0..4 {
-      if j < i and turns[j] > 0 {
-        has_turned((old @winches)[j], @winches[j], turns[j], limits[j])
-      } else {
-        @winches[j] == (old @winches)[j] and limits[j] is none
-      }
-    }
-
-    if turn > 0 { limits[i] = @turn_winch(i, turn) }
-  }
-
+  var limits = @pay_out(turns)
+  spec eased = self
   for i, turn in turns {
     invariant every j in 0..4 {
       if j < i or turns[j] >= 0 {
@@ -111,7 +102,9 @@ pub fn Mooring.turn_winches(edit self, turns: [Turn; 4]) -> [Limit?; 4] {
       }
     }
 
-    if turn < 0 { limits[i] = @turn_winch(i, turn) }
+    invariant every j in 0..4 { @tensions()[j] <= max(20_000, eased.tensions()[j]) }
+
+    if turn < 0 { limits[i] = @haul(i, turn) }
   }
 
   limits
@@ -128,21 +121,52 @@ pub spec fn hauls_are_within_limit(before: [Winch; 4], after: Mooring) -> Bool {
   }
 }
 
-// Tries the turn on a copy, and keeps it only if it proves safe once the hull has settled.
-fn Mooring.turn_winch(edit self, index: Int, turn: Turn) -> Limit? {
+// A line that ends over the limit would have borne at least as much if no winch had hauled.
+pub spec fn hauls_overload_no_line(before: Mooring, after: Mooring) -> Bool {
+  unhauled = without_hauls(before, after.winches)
+  every i in 0..4 { after.tensions()[i] <= max(20_000, unhauled.tensions()[i]) }
+}
+
+// How the mooring would have ended if only the winches that paid out had turned.
+spec fn without_hauls(before: Mooring, after: [Winch; 4]) -> Mooring {
+  winches = for_each_line(line => {
+    (was, now) = (before.winches[Int(line)], after[Int(line)])
+    if now.paid_out_mm > was.paid_out_mm { now } else { was }
+  })
+
+  if winches == before.winches { before } else { before.with_winches(winches) }
+}
+
+// Makes the turns that pay out, and leaves the hauls.
+fn Mooring.pay_out(edit self, turns: [Turn; 4]) -> [Limit?; 4] {
+  claim every i in 0..4 {
+    has_turned((old @winches)[i], @winches[i], max(turns[i], 0), result[i])
+  }
+
+  claim identical(self, without_hauls(old self, @winches))
+
+  var winches = copy @winches, limits: [Limit?; 4] = [none; 4]
+  for i, turn in turns {
+    if turn > 0 { limits[i] = winches[i].turn(turn) }
+  }
+
+  if winches != @winches { self = @with_winches(winches) }
+  limits
+}
+
+// Tries the haul on a copy, and keeps it only if it proves safe once the hull has settled.
+fn Mooring.haul(edit self, index: Int, turn: Turn) -> Limit? {
   require 0 <= index < 4
   claim if result is not none { identical(self, old self) }
-  claim if result is none and turn < 0 { @tensions()[index] <= 20_000 }
+  claim if result is none { @tensions()[index] <= 20_000 }
 
   // A haul never overloads another line, or adds to the load on one that the river has overloaded.
-  claim if turn < 0 {
-    every i in 0..4 { @tensions()[i] <= max(20_000, (old self).tensions()[i]) }
-  }
+  claim every i in 0..4 { @tensions()[i] <= max(20_000, (old self).tensions()[i]) }
 
   var winches = copy @winches
   if winches[index].turn(turn) is some(limit) { return limit }
   trial = @with_winches(winches)
-  if turn < 0 and not is_safe_haul(index, @tensions(), trial.tensions()) { return :tension_limit }
+  if not is_safe_haul(index, @tensions(), trial.tensions()) { return :tension_limit }
   self = trial
   none
 }

@@ -21,7 +21,7 @@ test "winches that haul together stop just short of the tension limit" {
 test "an overloaded line can be paid out, but no winch may add to its load" {
   var mooring = moored()
   for _ in 0..1_000 { _ = mooring.turn_winches([0, -10, 0, 0]) }
-  for _ in 0..300 { mooring.drift(flood) }
+  for _ in 0..300 { mooring = mooring.drifted(flood) }
 
   expect mooring.tensions()[1] > 20_000 and mooring.tensions()[2] < 19_000
   expect mooring.turn_winches([0, -10, -10, 0]) == [none, :tension_limit, :tension_limit, none]
@@ -32,7 +32,7 @@ test "a weak anchor drags until the pull is no more than it can hold" {
   var mooring = moored()
   expect mooring.tensions()[1] > 2_000
   mooring.set_holding(:bow_river, 1_000)
-  for _ in 0..1_000 { mooring.drift(River {}) }
+  for _ in 0..1_000 { mooring = mooring.drifted(River {}) }
 
   // The line slopes, so its tension is a little more than its level pull.
   expect 1_000 <= mooring.tensions()[1] <= 1_020

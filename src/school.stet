@@ -2,7 +2,7 @@
 // interlock.
 import ./anchor_watch
 import ./gangway
-import ./mooring { Holding, Mooring, hauls_are_within_limit }
+import ./mooring { Holding, Mooring, hauls_are_within_limit, hauls_overload_no_line }
 import ./river { Bearing, LevelMm, River, SpeedMmPerSecond, current_of }
 import ./site { Line, Vector, for_each_line, to_meters }
 import ./tending
@@ -119,12 +119,13 @@ fn School.order_turn(edit self, line: Line, turn: Turn) -> Refusal? {
 // Moves the simulation on by `step_time`.
 pub fn School.step(edit self) {
   claim hauls_are_within_limit(old @mooring.winches, @mooring)
+  claim hauls_overload_no_line((old @mooring).drifted(old @river_goal), @mooring)
   claim identical(@boarding_station, old @boarding_station)
   claim if @is_gangway_in_use() and old @orders is :manual(_) {
     @mooring.winches == old @mooring.winches
   }
 
-  @mooring.drift(@river_goal)
+  @mooring = @mooring.drifted(@river_goal)
   match @orders {
     :automatic(station) => @tend(@boarding_station else station)
     :manual(remaining) => if not @is_gangway_in_use() { @turn_by_hand(remaining) }
