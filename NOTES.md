@@ -21,6 +21,8 @@
 
 ## Other rules
 - Automatic tending keeps at least 2 kN on every line. While any line is slack, it only takes up slack.
+- While the gangway is in use, the winches never take the hull more than 5 cm from where it's kept.
+  The river or a dragging anchor can, and then the winches never take it any farther.
 - A `pay` or `haul` replaces that winch's unfinished order, and leaves the other winches' orders alone.
 - A haul is also stopped if it would add to the load on a line that's already overloaded.
 - The bank stops a hull that's set against it.

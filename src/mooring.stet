@@ -7,6 +7,9 @@ import ./winch { Limit, Turn, Winch }
 
 pub const tension_limit = 20_000  // newtons
 
+// How far `turn_winches_near` lets the hull stray. With none at all, no line could be adjusted.
+const leeway = 0.05  // meters
+
 // An anchor that's pulled harder than it can hold drags in proportion to the excess.
 const usual_holding = 30_000
 const drag_per_newton = 2e-6    // meters a step
@@ -86,6 +89,7 @@ fn Mooring.anchor_drag(self, line: Line) -> Vector {
 pub fn Mooring.turn_winches(edit self, turns: [Turn; 4]) -> [Limit?; 4] {
   claim hauls_are_within_limit(old @winches, self)
   claim hauls_overload_no_line(old self, self)
+  claim identical(@river, old @river)
   claim every i in 0..4 {
     has_turned((old @winches)[i], @winches[i], turns[i], result[i])
   }
@@ -103,6 +107,7 @@ pub fn Mooring.turn_winches(edit self, turns: [Turn; 4]) -> [Limit?; 4] {
     }
 
     invariant every j in 0..4 { @tensions()[j] <= max(20_000, eased.tensions()[j]) }
+    invariant identical(@river, old @river)
 
     if turn < 0 { limits[i] = @haul(i, turn) }
   }
@@ -159,6 +164,7 @@ fn Mooring.haul(edit self, index: Int, turn: Turn) -> Limit? {
   require 0 <= index < 4
   claim if result is not none { identical(self, old self) }
   claim if result is none { @tensions()[index] <= 20_000 }
+  claim identical(@river, old @river)
 
   // A haul never overloads another line, or adds to the load on one that the river has overloaded.
   claim every i in 0..4 { @tensions()[i] <= max(20_000, (old self).tensions()[i]) }
@@ -173,4 +179,42 @@ fn Mooring.haul(edit self, index: Int, turn: Turn) -> Limit? {
 
 fn is_safe_haul(hauled: Int, before: [Int; 4], after: [Int; 4]) -> Bool {
   after[hauled] <= tension_limit and every i in 0..4 { after[i] <= max(tension_limit, before[i]) }
+}
+
+// Makes only those of the turns that don't take the hull away from `goal`.
+pub fn Mooring.turn_winches_near(edit self, turns: [Turn; 4], goal: Vector) -> [Limit?; 4] {
+  claim hauls_are_within_limit(old @winches, self)
+  claim hauls_overload_no_line(old self, self)
+  claim identical(@river, old @river)
+  claim stays_near(old self, self, goal)
+
+  if @try_near(turns, goal) is some(limits) { return limits }
+
+  // Dropping every turn could stall for good, since the next step would ask for the same ones.
+  var kept: [Turn; 4] = [0; 4]
+  for i, turn in turns {
+    var trial = copy self, more = copy kept
+    more[i] = turn
+    if trial.try_near(more, goal) is not none { kept = more }
+  }
+
+  @try_near(kept, goal) else [none; 4]
+}
+
+// The hull ends within 5 cm of `goal`, or else no farther off than it began.
+pub spec fn stays_near(before: Mooring, after: Mooring, goal: Vector) -> Bool {
+  distance = (after.position - goal).length()
+  identical(after.position, before.position)
+    or distance <= 0.05
+    or distance <= (before.position - goal).length()
+}
+
+// Tries the turns on a copy. If the hull would stray, it makes none of them and returns none.
+fn Mooring.try_near(edit self, turns: [Turn; 4], goal: Vector) -> [Limit?; 4]? {
+  var trial = self
+  limits = trial.turn_winches(turns)
+  distance = (trial.position - goal).length()
+  if not (distance <= leeway or distance <= (@position - goal).length()) { return none }
+  self = trial
+  limits
 }

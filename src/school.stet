@@ -2,7 +2,7 @@
 // interlock.
 import ./anchor_watch
 import ./gangway
-import ./mooring { Holding, Mooring, hauls_are_within_limit, hauls_overload_no_line }
+import ./mooring { Holding, Mooring, hauls_are_within_limit, hauls_overload_no_line, stays_near }
 import ./river { Bearing, LevelMm, River, SpeedMmPerSecond, current_of }
 import ./site { Line, Vector, for_each_line, to_meters }
 import ./tending
@@ -121,6 +121,10 @@ pub fn School.step(edit self) {
   claim hauls_are_within_limit(old @mooring.winches, @mooring)
   claim hauls_overload_no_line((old @mooring).drifted(old @river_goal), @mooring)
   claim identical(@boarding_station, old @boarding_station)
+  claim if @boarding_station is some(station) {
+    stays_near((old @mooring).drifted(old @river_goal), @mooring, @berth() + station)
+  }
+
   claim if @is_gangway_in_use() and old @orders is :manual(_) {
     @mooring.winches == old @mooring.winches
   }
@@ -139,7 +143,15 @@ pub fn School.step(edit self) {
 fn School.tend(edit self, station: Vector) {
   proved require if @boarding_station is some(kept) { identical(station, kept) }
 
-  @stopped_by = @mooring.turn_winches(tending.next_turns(@mooring.readings(), @berth() + station))
+  goal = @berth() + station
+  turns = tending.next_turns(@mooring.readings(), goal)
+
+  // The plan can't see the slack in a line whose anchor has dragged, and so may let the hull sag.
+  @stopped_by = if @is_gangway_in_use() {
+    @mooring.turn_winches_near(turns, goal)
+  } else {
+    @mooring.turn_winches(turns)
+  }
 }
 
 // A winch that meets a limit drops the rest of its order.

@@ -171,3 +171,104 @@ test "the hull stays still whichever line was slack or tight" {
     :current(each(0, 1_200), each(0, 90, -90)),
   ])
 }
+
+// Runs for `time`, and returns how far the winches themselves took the hull beyond 5 cm from
+// `station`. Each step is also taken with the brakes on, to see what the river would have done.
+fn School.mm_shifted_by_winches(edit self, station: Vector, time: Duration) -> Int {
+  var shift = 0.0
+  for _ in 0..time.ms() / 100 {
+    var braked = copy self
+    braked.given([:stop])
+    braked.step()
+    @step()
+    excused = max((braked.offset() - station).length(), 0.05)
+    shift += max((@offset() - station).length() - excused, 0.0)
+  }
+
+  site.to_mm(shift)
+}
+
+// Gives each command and waits that long, and then holds the hull with the gangway in use.
+fn boarded_after(history: [(Command, Duration)]) -> School {
+  var school = School()
+  for (command, time) in history {
+    _ = school.obey(command)
+    school.advance(time)
+  }
+
+  school.given([:gangway_in_use, :hold])
+  school
+}
+
+test "a current that swings while slack is taken up shifts the hull, but the winches don't" {
+  var school =
+    boarded_after([(:hold, 60s), (:current(2_221, -159), 1s), (:pay(:stern_bank, 8_991), 32s)])
+  boarded_at = school.offset()
+  var braked = copy school
+  braked.given([:stop])
+  braked.advance(10s)
+  expect school.mm_shifted_by_winches(boarded_at, 10s) == 0
+  expect 1_000 < school.mm_from(boarded_at) < braked.mm_from(boarded_at)
+  expect school.mm_shifted_by_winches(boarded_at, 90s) == 0
+  expect school.mm_from(boarded_at) <= 2
+}
+
+// Unchecked, the planned turns would shift the hull by 25 cm in one case and 1.2 m in the other.
+test "slack that a dragged anchor hides doesn't let the winches shift the hull under the gangway" {
+  (history, swings): (List<(Command, Duration)>, List<Command>) = each(
+    (
+      [
+        (:current(154, -20), 18s),
+        (:holding(:stern_river, 241), 3s),
+        (:holding(:stern_bank, 2_200), 0s),
+        (:pay(:stern_bank, 6_404), 12s),
+        (:pay(:bow_bank, 5_382), 24s),
+      ],
+      [:current(154, -20); 3],
+    ),
+    (
+      [
+        (:haul(:bow_river, 1_800), 31s),
+        (:current(543, -63), 16s),
+        (:haul(:stern_river, 6_617), 21s),
+        (:holding(:bow_river, 363), 24s),
+        (:pay(:bow_river, 8_025), 31s),
+      ],
+      [:current(543, -63), :current(341, 45), :current(43, -83)],
+    ),
+  )
+  var school = boarded_after(history)
+  boarded_at = school.offset()
+  for swing in swings {
+    school.given([swing])
+    for _ in 0..400 {
+      school.step()
+      expect school.mm_from(boarded_at) <= 50
+    }
+  }
+
+  // The winches weren't just stopped. They've taken up the slack and brought the hull back.
+  expect school.mm_from(boarded_at) <= 5 and school.mooring.tensions().all(tension => tension > 0)
+}
+
+type SlackMm = Int where 1_000 <= it <= 7_000
+type WeakHolding = Int where 0 <= it <= 3_000
+
+test "only the river shifts the hull under the gangway, whatever the lines and the anchors do" (
+  tight: Line,
+  slack: (Line, SlackMm),
+  weak: (Line, WeakHolding)?,
+  first: (SpeedMmPerSecond, Bearing),
+  second: (SpeedMmPerSecond, Bearing),
+  level: LevelMm,
+) {
+  var school = boarded_after([
+    (:current(first.0, first.1), 0s),
+    (:haul(tight, 2_000), 10s),
+    (if weak is some((line, holding)) { :holding(line, holding) } else { :stop }, 10s),
+    (:pay(slack.0, slack.1), 40s),
+  ])
+  boarded_at = school.offset()
+  school.given([:current(second.0, second.1), :level(level)])
+  expect school.mm_shifted_by_winches(boarded_at, 60s) == 0
+}
