@@ -89,7 +89,7 @@ fn Mooring.anchor_drag(self, line: Line) -> Vector {
 pub fn Mooring.turn_winches(edit self, turns: [Turn; 4]) -> [Limit?; 4] {
   claim hauls_are_within_limit(old @winches, self)
   claim hauls_overload_no_line(old self, self)
-  claim identical(@river, old @river)
+  claim has_same_river_and_anchors(old self, self)
   claim every i in 0..4 {
     has_turned((old @winches)[i], @winches[i], turns[i], result[i])
   }
@@ -107,7 +107,7 @@ pub fn Mooring.turn_winches(edit self, turns: [Turn; 4]) -> [Limit?; 4] {
     }
 
     invariant every j in 0..4 { @tensions()[j] <= max(20_000, eased.tensions()[j]) }
-    invariant identical(@river, old @river)
+    invariant has_same_river_and_anchors(old self, self)
 
     if turn < 0 { limits[i] = @haul(i, turn) }
   }
@@ -117,6 +117,12 @@ pub fn Mooring.turn_winches(edit self, turns: [Turn; 4]) -> [Limit?; 4] {
 
 spec fn has_turned(before: Winch, after: Winch, turn: Int, limit: Limit?) -> Bool {
   after.paid_out_mm == before.paid_out_mm + if limit is none { turn } else { 0 }
+}
+
+pub spec fn has_same_river_and_anchors(before: Mooring, after: Mooring) -> Bool {
+  identical(after.river, before.river)
+    and identical(after.anchors, before.anchors)
+    and after.holding == before.holding
 }
 
 // Every line that's shorter than it was bears no more than the limit.
@@ -164,7 +170,7 @@ fn Mooring.haul(edit self, index: Int, turn: Turn) -> Limit? {
   require 0 <= index < 4
   claim if result is not none { identical(self, old self) }
   claim if result is none { @tensions()[index] <= 20_000 }
-  claim identical(@river, old @river)
+  claim has_same_river_and_anchors(old self, self)
 
   // A haul never overloads another line, or adds to the load on one that the river has overloaded.
   claim every i in 0..4 { @tensions()[i] <= max(20_000, (old self).tensions()[i]) }
@@ -185,7 +191,7 @@ fn is_safe_haul(hauled: Int, before: [Int; 4], after: [Int; 4]) -> Bool {
 pub fn Mooring.turn_winches_near(edit self, turns: [Turn; 4], goal: Vector) -> [Limit?; 4] {
   claim hauls_are_within_limit(old @winches, self)
   claim hauls_overload_no_line(old self, self)
-  claim identical(@river, old @river)
+  claim has_same_river_and_anchors(old self, self)
   claim stays_near(old self, self, goal)
 
   if @try_near(turns, goal) is some(limits) { return limits }

@@ -2,7 +2,10 @@
 // interlock.
 import ./anchor_watch
 import ./gangway
-import ./mooring { Holding, Mooring, hauls_are_within_limit, hauls_overload_no_line, stays_near }
+import ./mooring {
+  Holding, Mooring, has_same_river_and_anchors, hauls_are_within_limit, hauls_overload_no_line,
+  stays_near,
+}
 import ./river { Bearing, LevelMm, River, SpeedMmPerSecond, current_of }
 import ./site { Line, Vector, for_each_line, to_meters }
 import ./tending
@@ -71,13 +74,7 @@ pub fn School.obey(edit self, command: Command) -> Refusal? {
     identical(@boarding_station, some((old self).offset()))
   }
 
-  // Until the gangway is clear, no command shifts the hull, or gives it somewhere new to go.
-  claim if (old self).is_gangway_in_use() and command is not :gangway_clear {
-    identical(@mooring.position, old @mooring.position)
-      and @mooring.winches == old @mooring.winches
-      and (identical(@boarding_station, old @boarding_station)
-        or identical(@boarding_station, some(@offset())))
-  }
+  claim is_safe_command(old self, command, self)
 
   if @is_gangway_in_use() and command.repositions() { return :gangway_in_use }
   match command {
@@ -100,6 +97,23 @@ pub fn School.obey(edit self, command: Command) -> Refusal? {
   none
 }
 
+// No command but a reset shifts the hull or turns a winch by itself. Until the gangway is clear,
+// a reset does nothing, and no command gives the hull somewhere new to go.
+pub spec fn is_safe_command(before: School, command: Command, after: School) -> Bool {
+  is_unmoved = identical(after.mooring.position, before.mooring.position)
+    and after.mooring.winches == before.mooring.winches
+  if not before.is_gangway_in_use() {
+    return if command is :reset { identical(after, School()) } else { is_unmoved }
+  }
+
+  match command {
+    :move(_, _) | :pay(_, _) | :haul(_, _) | :reset => identical(after, before)
+    :gangway_clear => is_unmoved
+    :hold => is_unmoved and identical(after.boarding_station, some(after.offset()))
+    else => is_unmoved and identical(after.boarding_station, before.boarding_station)
+  }
+}
+
 fn Command.repositions(self) -> Bool {
   match self {
     :move(_, _) | :pay(_, _) | :haul(_, _) | :reset => true
@@ -118,16 +132,7 @@ fn School.order_turn(edit self, line: Line, turn: Turn) -> Refusal? {
 
 // Moves the simulation on by `step_time`.
 pub fn School.step(edit self) {
-  claim hauls_are_within_limit(old @mooring.winches, @mooring)
-  claim hauls_overload_no_line((old @mooring).drifted(old @river_goal), @mooring)
-  claim identical(@boarding_station, old @boarding_station)
-  claim if @boarding_station is some(station) {
-    stays_near((old @mooring).drifted(old @river_goal), @mooring, @berth() + station)
-  }
-
-  claim if @is_gangway_in_use() and old @orders is :manual(_) {
-    @mooring.winches == old @mooring.winches
-  }
+  claim is_safe_step(old self, self)
 
   @mooring = @mooring.drifted(@river_goal)
   match @orders {
@@ -138,6 +143,27 @@ pub fn School.step(edit self) {
   for line in anchor_watch.slipping_anchors(@mooring.readings()) { @is_slipping[Int(line)] = true }
 
   @elapsed += step_time
+}
+
+// The river and the anchors take their course, and then the winches keep to every limit.
+spec fn is_safe_step(before: School, after: School) -> Bool {
+  drifted = before.mooring.drifted(before.river_goal)
+  identical(after.river_goal, before.river_goal)
+    and has_same_river_and_anchors(drifted, after.mooring)
+    and hauls_are_within_limit(before.mooring.winches, after.mooring)
+    and hauls_overload_no_line(drifted, after.mooring)
+    and keeps_interlock(before, after)
+    and if before.boarding_station is some(station) {
+      stays_near(drifted, after.mooring, after.berth() + station)
+    }
+}
+
+// Time alone never frees the gangway or changes the station to keep, and orders by hand wait.
+spec fn keeps_interlock(before: School, after: School) -> Bool {
+  identical(after.boarding_station, before.boarding_station)
+    and if before.is_gangway_in_use() and before.orders is :manual(_) {
+      after.mooring.winches == before.mooring.winches and identical(after.orders, before.orders)
+    }
 }
 
 fn School.tend(edit self, station: Vector) {
@@ -170,5 +196,21 @@ fn School.turn_by_hand(edit self, remaining: [Turn; 4]) {
 }
 
 pub fn School.advance(edit self, time: Duration) {
-  for _ in 0..time.ms() / step_time.ms() { @step() }
+  claim is_safe_run(old self, self, time.ms() / 100)
+  claim keeps_interlock(old self, self)
+
+  for done in 0..time.ms() / step_time.ms() {
+    invariant is_safe_run(old self, self, done)
+    invariant keeps_interlock(old self, self)
+
+    @step()
+  }
+}
+
+// The river can overload a line after a safe haul, so the limits are claimed of each step in turn.
+pub spec fn is_safe_run(before: School, after: School, steps: Int) -> Bool {
+  if steps <= 0 { return identical(after, before) }
+  any last: School {
+    is_safe_run(before, last, steps - 1) and is_safe_step(last, after)
+  }
 }

@@ -2,13 +2,21 @@
 import net
 import shared_state { SharedState, Visitor }
 import ./protocol { Change, Outcome, Request }
-import ./school { School }
+import ./school { Command, School, is_safe_command, is_safe_run }
 import ./senders { Attempt, Senders }
 import ./status { status_of }
 
 pub shared port Shared = SharedState<Simulator>
 
 pub type Simulator { school: School, senders: Senders }
+  // The school changes only by commands and steps that keep the interlock and the tension limit.
+  claim every method { is_safe_change(old @school, @school) }
+
+spec fn is_safe_change(before: School, after: School) -> Bool {
+  identical(after, before)
+    or any command: Command { is_safe_command(before, command, after) }
+    or any steps: Int { is_safe_run(before, after, steps) }
+}
 
 pub fn Simulator.new() -> Simulator { Simulator { school: School(), senders: Senders() } }
 
@@ -16,9 +24,27 @@ pub fn Simulator.visit_tables(edit self, edit visitor: Visitor) {
   @senders.visit_tables(edit visitor)
 }
 
-pub fn Simulator.step(edit self) { @school.step() }
+pub fn Simulator.step(edit self) {
+  claim is_safe_run(old @school, @school, 1)
+
+  @school.step()
+}
 
 pub fn Simulator.answer(edit self, sender: net.Peer, request: Request, now: MonotonicTime) -> Text {
+  claim identical(@school, old @school) or match request.body {
+    :change(:command(command)) => is_safe_command(old @school, command, @school)
+    :change(:advance(seconds)) => is_safe_run(old @school, @school, seconds * 10)
+    :ping | :status | :invalid(_) => false
+  }
+
+  // Nothing but `gangway clear` lifts the interlock, and `gangway in_use` always sets it.
+  claim if (old @school).is_gangway_in_use()
+      and request.body is not :change(:command(:gangway_clear)) {
+    @school.is_gangway_in_use()
+  }
+
+  claim if request.body is :change(:command(:gangway_in_use)) { @school.is_gangway_in_use() }
+
   match request.body {
     :ping => protocol.ok_reply(request.id)
     :status => protocol.status_reply(request.id, status_of(@school))
