@@ -16,6 +16,23 @@ pub fn Senders.new() -> Senders { Senders {} }
 
 pub fn Senders.visit_tables(edit self, edit visitor: Visitor) { @latest.visit(edit visitor) }
 
+// Whether this attempt is remembered, or else a later one from its sender that supersedes it.
+pub spec fn Senders.remembers(self, attempt: Attempt) -> Bool {
+  @latest.get(attempt.sender) is some(latest)
+    and latest.attempt.id >= attempt.id
+    and latest.attempt.time >= attempt.time
+}
+
+pub spec fn Attempt.is_within_a_minute(self, now: MonotonicTime) -> Bool {
+  @time <= now and now - @time < 60s
+}
+
+pub spec fn forgets_nothing_recent(before: Senders, after: Senders, now: MonotonicTime) -> Bool {
+  every earlier: Attempt {
+    if before.remembers(earlier) and earlier.is_within_a_minute(now) { after.remembers(earlier) }
+  }
+}
+
 fn Latest.is_recent(self, now: MonotonicTime) -> Bool { now - @attempt.time < memory_time }
 
 // Returns the answer to an attempt that isn't to be carried out, or none if it's new.
@@ -35,7 +52,16 @@ pub fn Senders.remember(edit self, attempt: Attempt, outcome: Outcome) {
 
 // This visits every sender, so it acts only once in each `memory_time`.
 pub fn Senders.forget_old(edit self, now: MonotonicTime) {
+  claim forgets_nothing_recent(old self, self, now)
+
   if @last_sweep is some(time) and now - time < memory_time { return }
-  @latest.retain((_, latest) => latest.is_recent(now))
+
+  // A proof can't see which rows `retain` keeps.
+  for sender in @latest.keys() {
+    invariant forgets_nothing_recent(old self, self, now)
+
+    if @latest.get(sender) is some(latest) and not latest.is_recent(now) { @latest.remove(sender) }
+  }
+
   @last_sweep = now
 }

@@ -3,7 +3,7 @@ import net
 import shared_state { SharedState, Visitor }
 import ./protocol { Change, Outcome, Request }
 import ./school { Command, School, is_safe_command, is_safe_run }
-import ./senders { Attempt, Senders }
+import ./senders { Attempt, Senders, forgets_nothing_recent }
 import ./status { status_of }
 
 pub shared port Shared = SharedState<Simulator>
@@ -26,6 +26,7 @@ pub fn Simulator.visit_tables(edit self, edit visitor: Visitor) {
 
 pub fn Simulator.step(edit self) {
   claim is_safe_run(old @school, @school, 1)
+  claim identical(@senders, old @senders)
 
   @school.step()
 }
@@ -45,6 +46,11 @@ pub fn Simulator.answer(edit self, sender: net.Peer, request: Request, now: Mono
 
   claim if request.body is :change(:command(:gangway_in_use)) { @school.is_gangway_in_use() }
 
+  claim forgets_nothing_recent(old @senders, @senders, now)
+  claim if request.body is :change(change) {
+    acts_at_most_once(old self, Attempt { sender, id: request.id, change, time: now }, self)
+  }
+
   match request.body {
     :ping => protocol.ok_reply(request.id)
     :status => protocol.status_reply(request.id, status_of(@school))
@@ -53,6 +59,18 @@ pub fn Simulator.answer(edit self, sender: net.Peer, request: Request, now: Mono
       protocol.outcome_reply(request.id, outcome)
     }
     :invalid(mistake) => protocol.error_reply(request.id, mistake.name)
+  }
+}
+
+// An attempt that changes the school is remembered, and doesn't repeat or trail one from the last
+// minute that is. Only the two commands that halt the school are let off.
+spec fn acts_at_most_once(before: Simulator, attempt: Attempt, after: Simulator) -> Bool {
+  if attempt.change is :command(:stop | :gangway_in_use) { return true }
+  if identical(after.school, before.school) { return true }
+  after.senders.remembers(attempt) and every earlier: Attempt {
+    if before.senders.remembers(earlier) and earlier.is_within_a_minute(attempt.time) {
+      earlier.sender != attempt.sender or earlier.id < attempt.id
+    }
   }
 }
 
