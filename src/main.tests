@@ -1,6 +1,8 @@
 // These tests run the real main on a simulated network and clock.
 import json
 import server/scenarios { checkpoint, send_sigterm, udp_connect_to, wait, write_bytes }
+import ./school { Command, School }
+import ./status { status_of }
 
 with scenarios
 
@@ -183,5 +185,84 @@ test "a sender may start its ids again a minute after its last change" {
     expect ask("a", "1 hold") == "stale"
     wait(1s)
     expect ask("a", "1 hold") == "ok"
+  })
+}
+
+type Client = helm | door | clock
+
+// Each of these leaves a mark on the status if it's carried out at the wrong time, or twice.
+table Order | words: Str         | command: Command? {
+  advance   | "advance 1"        | none
+  move_out  | "move 0 900"       | :move(0, 900)
+  move_in   | "move 0 -900"      | :move(0, -900)
+  pay       | "pay bow_bank 150" | :pay(:bow_bank, 150)
+  reset     | "reset"            | :reset
+  stop      | "stop"             | :stop
+  board     | "gangway in_use"   | :gangway_in_use
+  clear     | "gangway clear"    | :gangway_clear
+}
+
+type PauseSeconds = Int where 1 <= it <= 59
+
+// A delayed datagram arrives only as a copy, if at all. A copy is of the one sent `back` ago.
+type Event =
+  | deliver(Client, Order)
+  | delay(Client, Order)
+  | deliver_copy(back: u8)
+  | pause(PauseSeconds)
+
+type Events = List<Event> where it.size <= 40
+
+data Sent { client: Client, id: Int, order: Order, time: MonotonicTime }
+
+// A school that remembers every sender's highest id forever, with the answer that it gave.
+type Model { school: School = School(), highest: Map<Client, (Int, Text)> = Map() }
+
+fn Model.carry_out(edit self, order: Order) -> Text {
+  command = order.command else {
+    @school.advance(1s)
+    return "ok"
+  }
+
+  if @school.obey(command) is none { "ok" } else { "gangway_in_use" }
+}
+
+fn Model.receive(edit self, sent: Sent) -> Text {
+  if @highest.get(sent.client) is some((id, answer)) and sent.id <= id {
+    if sent.order is :stop | :board { return @carry_out(sent.order) }
+    return if sent.id == id { copy answer } else { "stale" }
+  }
+
+  answer = @carry_out(sent.order)
+  @highest[sent.client] = (sent.id, copy answer)
+  answer
+}
+
+test "however datagrams are repeated and delayed, each is carried out once and in order" (
+  events: Events,
+) {
+  with_paused_server(() => {
+    var model = Model {}, history = List<Sent>()
+    for event in events {
+      if event is :deliver(client, order) | :delay(client, order) {
+        history.push(Sent { client, id: history.size, order, time: Clock.monotonic() })
+      }
+
+      back = match event {
+        :deliver(_, _) => 0
+        :deliver_copy(back) => Int(back)
+        :delay(_, _) => continue
+        :pause(seconds) => {
+          wait(Duration.from_seconds(seconds))
+          continue
+        }
+      }
+
+      recent = history.filter(sent => Clock.monotonic() - sent.time < 60s)
+      if recent.is_empty() { continue }
+      sent = recent[recent.size - 1 - back % recent.size]
+      expect ask(sent.client.name, "{sent.id} {sent.order.words}") == model.receive(sent)
+      expect send("monitor", "1 status") == protocol.status_reply(1, status_of(model.school)).trim()
+    }
   })
 }
