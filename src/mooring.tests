@@ -39,3 +39,8 @@ test "a weak anchor drags until the pull is no more than it can hold" {
   moved = Line.all.filter(line => mooring.anchors[Int(line)] != line.charted_anchor())
   expect moved == [:bow_river]
 }
+
+// How far the anchor really is from where it was laid, which no instrument shows.
+pub fn mm_dragged(mooring: Mooring, line: Line) -> Int {
+  site.to_mm((mooring.anchors[Int(line)] - line.charted_anchor()).length())
+}

@@ -272,3 +272,38 @@ test "only the river shifts the hull under the gangway, whatever the lines and t
   school.given([:current(second.0, second.1), :level(level)])
   expect school.mm_shifted_by_winches(boarded_at, 60s) == 0
 }
+
+test "an anchor is named once it has dragged 25 cm and never before 5 cm, in any river" (
+  station: (AlongMm, OutMm),
+  level: LevelMm,
+  current: (SpeedMmPerSecond, Bearing),
+  holdings: [WeakHolding?; 4],
+  is_braked: Bool,
+) {
+  var school = School()
+  school.given([:move(station.0, station.1), :level(level), :current(current.0, current.1)])
+  school.advance(60s)
+  if is_braked { school.given([:stop]) }
+  for line in Line.all {
+    if holdings[Int(line)] is some(holding) { school.given([:holding(line, holding)]) }
+  }
+
+  for _ in 0..600 {
+    school.step()
+    for line in Line.all {
+      dragged = mooring.mm_dragged(school.mooring, line)
+      if dragged >= 250 { expect school.is_slipping[Int(line)] }
+      if dragged < 50 { expect not school.is_slipping[Int(line)] }
+    }
+  }
+}
+
+test "an anchor that gives way is named within half a minute, at any level and in any current" {
+  var school = School()
+  school.given([:level(each(0, 6_000)), :current(2_000, each(0, 90, 180, -90))])
+  school.advance(400s)
+  weak = each(Line.all)
+  school.given([:holding(weak, 1_000)])
+  school.advance(30s)
+  expect Line.all.filter(line => school.is_slipping[Int(line)]) == [weak]
+}
