@@ -20,7 +20,10 @@
 6. A datagram that comes twice, or up to a minute late, never moves the school a second time.
 
 ## Other rules
-- Automatic tending keeps at least 2 kN on every line. While any line is slack, it only takes up slack.
+- Automatic tending brings every line to at least 2 kN (less 20 N for rounding) once the hull is at
+  its station, if the current is steady at up to 2 m/s and no anchor has dragged. Lines can bear less
+  on the way there. A stronger cross-current can overload two lines and leave the other two slack.
+- While the chart shows any line to be slack, automatic tending only takes up slack.
 - While the gangway is in use, the winches never take the hull more than 5 cm from where it's kept.
   The river or a dragging anchor can, and then the winches never take it any farther.
 - A `pay` or `haul` replaces that winch's unfinished order, and leaves the other winches' orders alone.

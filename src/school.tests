@@ -307,3 +307,40 @@ test "an anchor that gives way is named within half a minute, at any level and i
   school.advance(30s)
   expect Line.all.filter(line => school.is_slipping[Int(line)]) == [weak]
 }
+
+type ModerateSpeed = Int where 0 <= it <= 2_000
+
+test "in a current of up to 2 m/s, tending ends at the station with 2 kN on every line" (
+  tight: Line,
+  slack: (Line, SlackMm),
+  storm: (SpeedMmPerSecond, Bearing),
+  station: (AlongMm, OutMm),
+  level: LevelMm,
+  current: (ModerateSpeed, Bearing),
+) {
+  var school = School()
+  for line in Line.all { school.given([:holding(line, 1_000_000)]) }
+
+  school.given([:haul(tight, 2_000), :pay(slack.0, slack.1)])
+  school.given([:level(level), :current(storm.0, storm.1)])
+  school.advance(70s)
+  school.given([:move(station.0, station.1), :current(current.0, current.1)])
+  school.advance(340s)
+  expect school.mm_from(Vector { x: to_meters(station.0), y: to_meters(station.1) }) <= 2
+  expect school.mooring.tensions().all(tension => 1_980 <= tension <= 20_000)
+}
+
+test "a cross-current that overloads two lines leaves the other two slack, until it eases" {
+  var school = School()
+  school.given([:current(3_000, 90)])
+  school.advance(120s)
+  tensions = school.mooring.tensions()
+  for line in [Line.bow_bank, :stern_bank] {
+    expect tensions[Int(line)] > 20_000 and school.stopped_by[Int(line)] == :tension_limit
+  }
+
+  expect [Line.bow_river, :stern_river].all(line => tensions[Int(line)] == 0)
+  school.given([:current(2_000, 90)])
+  school.advance(60s)
+  expect school.mooring.tensions().all(tension => 1_980 <= tension <= 20_000)
+}
