@@ -69,6 +69,14 @@ pub fn School.obey(edit self, command: Command) -> Refusal? {
   claim (result is some(:gangway_in_use))
     == ((old self).is_gangway_in_use()
       and command is :move(_, _) | :pay(_, _) | :haul(_, _) | :reset)
+  claim if result is not some(:gangway_in_use) {
+    (result is none) == match command {
+      :pay(line, length) => @mooring.winches[Int(line)].on_drum_mm - length >= 4_000
+      :haul(line, length) => @mooring.winches[Int(line)].paid_out_mm - length >= 1_000
+      else => true
+    }
+  }
+
   claim if result is not none { identical(self, old self) }
   claim if command is :gangway_in_use and not (old self).is_gangway_in_use() {
     identical(@boarding_station, some((old self).offset()))

@@ -40,6 +40,13 @@ pub data Status is Json {
 }
 
 pub fn status_of(school: School) -> Status {
+  claim result.gangway.in_use == school.is_gangway_in_use()
+  claim result.winches.size == 4 and every i, reported in result.winches {
+    reported.tension_n == school.mooring.tensions()[i]
+      and reported.overloaded == (reported.tension_n > 20_000)
+      and reported.paid_out_mm == school.mooring.winches[i].paid_out_mm
+  }
+
   readings = school.mooring.readings()
   water = readings.river
   Status {
