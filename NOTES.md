@@ -4,6 +4,9 @@
 - **May the winches turn at all while the gangway is in use?** Braked lines would tighten as the
   river rises, so automatic tending goes on, but only to keep the hull where it is. Moving the hull
   and turning a winch by hand both count as repositioning.
+- **May people board while a line is slack?** `gangway in_use` is always obeyed. If a line was left
+  slack by hand, a current that swings before it's taken up can carry the hull off the landing. The
+  winches can't prevent that, and the status only shows it as `landed` being false.
 - **Should a winch give way when the river alone overloads its line?** The spec only forbids
   hauling. Giving way to a steady flood would lose the gangway and ease nothing, so the winch holds,
   and the line is reported as overloaded.
@@ -28,5 +31,6 @@
   The river or a dragging anchor can, and then the winches never take it any farther.
 - A `pay` or `haul` replaces that winch's unfinished order, and leaves the other winches' orders alone.
 - A haul is also stopped if it would add to the load on a line that's already overloaded.
+- Paying out is never stopped by the tension limit, even if it throws the load on another line.
 - The bank stops a hull that's set against it.
 - If the process is stalled, simulated time falls behind and doesn't catch up.

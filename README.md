@@ -82,15 +82,34 @@ In src/, `hull` and `balance` have the physics, and `mooring` and `winch` enforc
 `status`, `senders` and `simulator` answer requests.
 
 ## What's proved
+These hold for every request that the server answers, and for every step, whether it's taken in real
+time or by `advance`.
 - The line on a drum plus the line paid out is always 40 m, and at least 4 m stays on the drum.
-- A winch that hauls ends that step with at most 20 kN on its line. No haul takes another line over
-  20 kN, or adds to one that's over. This is checked on every haul, by trying it on a copy first, and
-  what's proved is that no step skips the check. Working out the tensions is only tested.
-- `move`, `pay`, `haul` and `reset` are refused with `gangway_in_use` exactly when it's in use, and a
-  refused command leaves the school as it was. While it's in use no winch turns by hand, and no
-  command can set the station to keep to anywhere but where the hull already is. That the winches
-  really keep it there is only tested.
+- A winch that hauls ends that step with at most 20 kN on its line. Any other line that ends a step
+  over 20 kN would have borne at least as much if no winch had hauled. This is checked on every haul,
+  by trying it on a copy first, and what's proved is that no step skips the check.
+- Tensions are only read once the hull has been settled on the lines as they are, and a poll reports
+  those same tensions. That settling balances the forces, and the tensions' values, are only tested.
+- `move`, `pay`, `haul` and `reset` change nothing while the gangway is in use. `gangway in_use`
+  always takes effect, and only `gangway clear` ends it. Until then no winch turns by hand, and no
+  command can set the station to keep to anywhere but where the hull already is.
+- While the gangway is in use, a step's turns leave the hull within 5 cm of that station, or else no
+  farther off than the river and the anchors have put it. This too is checked on every step, and
+  what's proved is that none skips the check. That the winches then bring it back is only tested.
+- A command or an `advance` that changes the school is remembered for a minute, and until then none
+  from that sender with the same id or a lower one changes it, except `stop` and `gangway in_use`.
+- The school refuses a command only if the gangway is in use, or if it would pass an end of the line.
 
-The balance of forces, the sharing of strain, the detection of slip, the wire format, and the
-handling of repeated and late datagrams are only tested. Overflow and indexes are checked at run
-time wherever the compiler hasn't ruled them out.
+The proofs begin with a parsed request and end before the reply is encoded. They cover the calls
+that return. Overflow and indexes are checked at run time wherever the compiler hasn't ruled them out.
+
+## What's only tested
+- The wire format, the sockets and the keeping of time.
+- The balance of forces, the gangway's berth and angle, and the sharing of strain.
+- That the winches make the turns that are safe, reach their station, and leave 2 kN on each line
+  when NOTES.md says that they do. This is tried from drawn lines, stations and rivers.
+- That an anchor is named once it has really dragged 25 cm, and never before 5 cm, in drawn rivers.
+- That each new datagram is carried out, and that a repeat gets the same answer. Drawn orders, repeats
+  and delays from three senders are compared with a model.
+- That old senders are forgotten, so that `busy` ends. That takes over a minute, so it's in slow/,
+  which `stet test` doesn't run.
