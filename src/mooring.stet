@@ -112,6 +112,8 @@ pub fn Mooring.turn_winches(edit self, turns: [Turn; 4]) -> [Limit?; 4] {
     if turn < 0 { limits[i] = @haul(i, turn) }
   }
 
+  // Each haul was measured against the one before, and the first against the mooring without any.
+  prove identical(eased, without_hauls(old self, @winches))
   limits
 }
 

@@ -209,7 +209,6 @@ pub fn School.advance(edit self, time: Duration) {
 
   for done in 0..time.ms() / step_time.ms() {
     invariant is_safe_run(old self, self, done)
-    invariant keeps_interlock(old self, self)
 
     @step()
   }

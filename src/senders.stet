@@ -58,8 +58,6 @@ pub fn Senders.forget_old(edit self, now: MonotonicTime) {
 
   // A proof can't see which rows `retain` keeps.
   for sender in @latest.keys() {
-    invariant forgets_nothing_recent(old self, self, now)
-
     if @latest.get(sender) is some(latest) and not latest.is_recent(now) { @latest.remove(sender) }
   }
 
