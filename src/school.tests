@@ -251,6 +251,23 @@ test "slack that a dragged anchor hides doesn't let the winches shift the hull u
   expect school.mm_from(boarded_at) <= 5 and school.mooring.tensions().all(tension => tension > 0)
 }
 
+test "repeating hold doesn't let the winches walk the hull away under the gangway" {
+  var school = boarded_after([
+    (:haul(:bow_river, 1_800), 31s),
+    (:current(543, -63), 16s),
+    (:haul(:stern_river, 6_617), 21s),
+    (:holding(:bow_river, 363), 24s),
+    (:pay(:bow_river, 8_025), 31s),
+  ])
+  boarded_at = school.offset()
+  repeated: List<Command> = each([:hold], [:stop, :hold])
+  for _ in 0..120 {
+    school.given(repeated)
+    school.advance(1s)
+    expect school.mm_from(boarded_at) <= 50
+  }
+}
+
 type SlackMm = Int where 1_000 <= it <= 7_000
 type WeakHolding = Int where 0 <= it <= 3_000
 
