@@ -82,6 +82,13 @@ pub fn School.obey(edit self, command: Command) -> Refusal? {
     identical(@boarding_station, some((old self).offset()))
   }
 
+  // The winches may stray 5 cm from the station. If it followed them, they could stray for ever.
+  claim if (old @boarding_station) is some(station) and command is not :gangway_clear {
+    if (station - (old self).offset()).length() <= 0.05 {
+      identical(@boarding_station, some(station))
+    }
+  }
+
   claim is_safe_command(old self, command, self)
 
   if @is_gangway_in_use() and command.repositions() { return :gangway_in_use }

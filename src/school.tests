@@ -290,6 +290,30 @@ test "only the river shifts the hull under the gangway, whatever the lines and t
   expect school.mm_shifted_by_winches(boarded_at, 60s) == 0
 }
 
+// How far from `boarded_at` the winches are free to take the hull, in meters.
+fn School.reach_from(self, boarded_at: Vector) -> F64 {
+  station = @boarding_station else panic("the gangway is in use")
+  (station - boarded_at).length() + max((@offset() - station).length(), 0.05)
+}
+
+test "no command lets the winches take the hull any farther from where boarding began" (
+  slack: (Line, SlackMm),
+  weak: (Line, WeakHolding),
+  current: (SpeedMmPerSecond, Bearing),
+  commands: [Command; 8],
+) {
+  var school = boarded_after([(:holding(weak.0, weak.1), 10s), (:pay(slack.0, slack.1), 20s)])
+  boarded_at = school.offset()
+  school.given([:current(current.0, current.1)])
+  for command in commands {
+    if command is :gangway_clear { continue }
+    school.advance(3s)
+    reach = school.reach_from(boarded_at)
+    _ = school.obey(command)
+    expect site.to_mm(school.reach_from(boarded_at) - reach) <= 0
+  }
+}
+
 test "an anchor is named once it has dragged 25 cm and never before 5 cm, in any river" (
   station: (AlongMm, OutMm),
   level: LevelMm,
