@@ -29,6 +29,8 @@
 - While the chart shows any line to be slack, automatic tending only takes up slack.
 - While the gangway is in use, the winches never take the hull more than 5 cm from where it's kept.
   The river or a dragging anchor can, and then the winches never take it any farther.
+- A `hold` while the gangway is in use doesn't grant another 5 cm. If the hull is within 5 cm of
+  where it's kept, that place stays. If it's farther, it's then kept 5 cm back toward that place.
 - A `pay` or `haul` replaces that winch's unfinished order, and leaves the other winches' orders alone.
 - A haul is also stopped if it would add to the load on a line that's already overloaded.
 - Paying out is never stopped by the tension limit, even if it throws the load on another line.

@@ -32,7 +32,7 @@ with no id, or of more than 512 bytes, gets no reply. The bow points upstream, a
 |-|-|
 | `ping`, `status` | Checks that the server is there, or polls it. |
 | `move ALONG OUT` | Goes to a station and keeps it automatically. ALONG is -5000 to 5000, and OUT is -1000 to 5000. |
-| `hold` | Automatically keeps the hull where it is now. |
+| `hold` | Automatically keeps the hull where it is now, or within 5 cm of that while the gangway is in use. |
 | `pay WINCH MM`, `haul WINCH MM` | Turns one winch by 1 to 40000 mm, and ends automatic tending. A haul ends early at the tension limit. |
 | `stop` | Brakes all the winches, and ends automatic tending. |
 | `gangway in_use`, `gangway clear` | While it's in use, `move`, `pay`, `haul` and `reset` are refused, and orders under way wait until it's clear. Automatic tending keeps the hull where it was. |
@@ -91,8 +91,9 @@ time or by `advance`.
 - Tensions are only read once the hull has been settled on the lines as they are, and a poll reports
   those same tensions. That settling balances the forces, and the tensions' values, are only tested.
 - `move`, `pay`, `haul` and `reset` change nothing while the gangway is in use. `gangway in_use`
-  always takes effect, and only `gangway clear` ends it. Until then no winch turns by hand, and no
-  command can set the station to keep to anywhere but where the hull already is.
+  always takes effect, and only `gangway clear` ends it. Until then no winch turns by hand, and the
+  station to keep is where the hull was when boarding began. Only `hold` can move that station, and
+  only if the hull is over 5 cm from it. That it then follows just the excess is only tested.
 - While the gangway is in use, a step's turns leave the hull within 5 cm of that station, or else no
   farther off than the river and the anchors have put it. This too is checked on every step, and
   what's proved is that none skips the check. That the winches then bring it back is only tested.

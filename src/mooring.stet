@@ -8,7 +8,7 @@ import ./winch { Limit, Turn, Winch }
 pub const tension_limit = 20_000  // newtons
 
 // How far `turn_winches_near` lets the hull stray. With none at all, no line could be adjusted.
-const leeway = 0.05  // meters
+pub const leeway = 0.05  // meters
 
 // An anchor that's pulled harder than it can hold drags in proportion to the excess.
 const usual_holding = 30_000

@@ -4,7 +4,7 @@ import ./anchor_watch
 import ./gangway
 import ./mooring {
   Holding, Mooring, has_same_river_and_anchors, hauls_are_within_limit, hauls_overload_no_line,
-  stays_near,
+  leeway, stays_near,
 }
 import ./river { Bearing, LevelMm, River, SpeedMmPerSecond, current_of }
 import ./site { Line, Vector, for_each_line, to_meters }
@@ -82,7 +82,7 @@ pub fn School.obey(edit self, command: Command) -> Refusal? {
     identical(@boarding_station, some((old self).offset()))
   }
 
-  // The winches may stray 5 cm from the station. If it followed them, they could stray for ever.
+  // The winches may stray 5 cm from the station. If it followed them, they could stray forever.
   claim if (old @boarding_station) is some(station) and command is not :gangway_clear {
     if (station - (old self).offset()).length() <= 0.05 {
       identical(@boarding_station, some(station))
@@ -99,7 +99,11 @@ pub fn School.obey(edit self, command: Command) -> Refusal? {
     :stop => @orders = :manual([0; 4])
     :hold => {
       @orders = :automatic(@offset())
-      if @is_gangway_in_use() { @boarding_station = @offset() }
+
+      // The station follows only what's beyond the leeway, which can't be the winches' doing.
+      if @boarding_station is some(station) {
+        @boarding_station = site.move_toward(@offset(), station, leeway)
+      }
     }
     :gangway_in_use => if not @is_gangway_in_use() { @boarding_station = @offset() }
     :gangway_clear => @boarding_station = none
@@ -113,7 +117,7 @@ pub fn School.obey(edit self, command: Command) -> Refusal? {
 }
 
 // No command but a reset shifts the hull or turns a winch by itself. Until the gangway is clear,
-// a reset does nothing, and no command gives the hull somewhere new to go.
+// a reset does nothing, and only `hold` moves the station, to 5 cm short of the hull.
 pub spec fn is_safe_command(before: School, command: Command, after: School) -> Bool {
   is_unmoved = identical(after.mooring.position, before.mooring.position)
     and after.mooring.winches == before.mooring.winches
@@ -124,7 +128,9 @@ pub spec fn is_safe_command(before: School, command: Command, after: School) -> 
   match command {
     :move(_, _) | :pay(_, _) | :haul(_, _) | :reset => identical(after, before)
     :gangway_clear => is_unmoved
-    :hold => is_unmoved and identical(after.boarding_station, some(after.offset()))
+    :hold => is_unmoved
+      and before.boarding_station is some(station)
+      and identical(after.boarding_station, some(site.move_toward(after.offset(), station, 0.05)))
     else => is_unmoved and identical(after.boarding_station, before.boarding_station)
   }
 }

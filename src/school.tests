@@ -111,13 +111,19 @@ test "a move under way waits until the gangway is clear" {
 
 test "stop brakes the winches, and hold keeps the hull wherever the river has since put it" {
   var school = School()
+  boarded_at = school.offset()
   school.given([:gangway_in_use, :stop, :current(2_000, 0)])
   school.advance(40s)
   expect school.mooring.winches == School().mooring.winches
   drifted_to = school.offset()
   school.given([:hold])
   school.advance(10s)
-  expect drifted_to.x > 0.1 and school.mm_from(drifted_to) <= 2
+
+  // Until the gangway is clear, it's kept 5 cm back toward where boarding began.
+  expect drifted_to.x > 0.1 and school.mm_from(site.move_toward(drifted_to, boarded_at, 0.05)) <= 2
+  school.given([:gangway_clear])
+  school.advance(10s)
+  expect school.mm_from(drifted_to) <= 2
 }
 
 test "no run of commands breaks the simulation, or blames an anchor that's never overcome" (
