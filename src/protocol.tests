@@ -25,4 +25,13 @@ expect body_of("") == :invalid(:unknown_command)
 expect parse(" 12  stop\r\n") == Request { id: 12, body: :change(:command(:stop)) }
 expect parse("") is none and parse("-1 stop") is none and parse("9223372036854775808 stop") is none
 
+test "a request that isn't UTF-8 is refused, and not ignored" {
+  expect parse(concat(["7 haul bow_bank 1", [0xb5]]))
+    == Request { id: 7, body: :invalid(:bad_argument) }
+}
+
+test "whatever follows an id, the request is answered under that id" (id: u32, rest: List<u8>) {
+  expect parse(concat(["{id} ", rest])) is some(request) and request.id == Int(id)
+}
+
 test "no datagram upsets the parser" (datagram: List<u8>) { _ = parse(datagram) }
