@@ -18,7 +18,8 @@ pub type AdvanceSeconds = Int where 1 <= it <= 60
 
 // Returns none if the datagram doesn't begin with an id, and so isn't meant for this server.
 pub fn parse(datagram: [u8]) -> Request? {
-  words = (try datagram.utf8()).words().list()
+  text = datagram.utf8_lossy()
+  words = text.words().list()
   id = try (try words.first()).parse_digits(10)
   body = parse_body(words[1..]) catch mistake { Body.invalid(mistake) }
   Request { id, body }
