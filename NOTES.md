@@ -10,6 +10,15 @@
 - **Should a winch give way when the river alone overloads its line?** The spec only forbids
   hauling. Giving way to a steady flood would lose the gangway and ease nothing, so the winch holds,
   and the line is reported as overloaded.
+- **Should paying out stop before it overloads another line?** The spec only forbids hauling, so it
+  doesn't. In `current 3000 0`, `pay bow_bank 8000` puts 28 kN on the other bow line.
+- **May any client clear the gangway?** There's one flag for all senders, so one client's
+  `gangway clear` ends another's `gangway in_use`. Each could instead have to clear its own.
+- **Should an old copy of `stop` or `gangway in_use` be obeyed?** It is, since halting seems safer.
+  But a copy of `stop` then undoes a later `hold`, and nothing tends the lines as the river rises.
+- **Should a `busy` server remember `stop` and `gangway in_use`?** It obeys them but keeps no record,
+  so that its memory is bounded. If it has room again when that sender's older `gangway clear`
+  arrives, the gangway is freed. That takes 100,000 senders on this machine.
 - **Does anyone need to reach the server from another machine?** The spec has no sign-in, and a UDP
   sender can be forged, so it listens on the loopback address only.
 - **What are the real site's measurements?** The spec gives none, so ours are invented.

@@ -54,8 +54,9 @@ The reply is a line of JSON, such as `{"id":1,"ok":true}` or `{"id":2,"ok":false
 
 Give each command a higher id than the last, and if no reply comes, send it again unchanged. The
 server remembers the latest command from each address and port for a minute, and answers a repeat
-without carrying it out again. `stop` and `gangway in_use` are always obeyed, even late or twice.
-Polls can have any id.
+without carrying it out again. The minute runs from the first copy, so stop resending before it ends,
+and keep to one socket. `stop` and `gangway in_use` are always obeyed, even late or twice, but a
+server that's `busy` doesn't remember them. Polls can have any id.
 
 ## The status
 | Field | Meaning |
@@ -97,8 +98,9 @@ time or by `advance`.
 - While the gangway is in use, a step's turns leave the hull within 5 cm of that station, or else no
   farther off than the river and the anchors have put it. This too is checked on every step, and
   what's proved is that none skips the check. That the winches then bring it back is only tested.
-- A command or an `advance` that changes the school is remembered for a minute, and until then none
-  from that sender with the same id or a lower one changes it, except `stop` and `gangway in_use`.
+- For a minute after a command or an `advance` changes the school, none from that sender with the
+  same id or a lower one changes it. That leaves out `stop` and `gangway in_use` both ways: they're
+  obeyed even if they're old, and that they make older commands stale is only tested.
 - The school refuses a command only if the gangway is in use, or if it would pass an end of the line.
 
 The proofs begin with a parsed request and end before the reply is encoded. They cover the calls
