@@ -33,6 +33,17 @@ fn winch_field(index: Int, field: Str) -> Text {
   json.parse(poll("winches")).root().item(index).at(field).json()
 }
 
+// Sends each request in turn, and expects it to be answered "ok".
+fn give(client: Str, requests: [Str]) {
+  for request in requests { expect ask(client, request) == "ok" }
+}
+
+fn is_hull_near(out_mm: Int) -> Bool {
+  hull = json.parse(poll("hull"))
+  at = hull.at("measured_mm")
+  F64(at.at("along").int()).hypot(F64(at.at("out").int() - out_mm)) <= 5.0
+}
+
 test "a reply carries its request's id" {
   with_server(() => {
     expect send("a", "7 ping\n") == `{"id":7,"ok":true}`
@@ -185,6 +196,76 @@ test "a sender may start its ids again a minute after its last change" {
     expect ask("a", "1 hold") == "stale"
     wait(1s)
     expect ask("a", "1 hold") == "ok"
+  })
+}
+
+test "an old copy of stop doesn't leave the school untended" {
+  with_paused_server(() => {
+    give("a", ["1 stop", "2 move 0 0", "3 level 6000", "4 current 1500 90"])
+    answer = ask("a", "1 stop")
+    for i in 0..10 { give("clock", ["{i} advance 40"]) }
+    expect is_hull_near(0) and poll("gangway").contains(`"landed":true`)
+    expect answer == "stale" and poll("mode") == `"automatic"`
+  })
+}
+
+test "a stop that its sender has taken back is stale, even the first time" {
+  order = each("move 0 0", "hold", "reset")
+  with_paused_server(() => {
+    give("a", ["2 {order}", "3 level 3000"])
+    expect ask("a", "1 stop") == "stale" and poll("mode") == `"automatic"`
+  })
+}
+
+test "a stop that was only overtaken is obeyed" {
+  with_paused_server(() => {
+    give("a", ["1 hold", "3 level 3000", "2 stop"])
+    expect poll("mode") == `"manual"`
+  })
+}
+
+test "a repeated stop doesn't undo another sender's move" {
+  with_paused_server(() => {
+    give("a", ["5 stop"])
+    give("b", ["1 move 0 900"])
+    expect ask("a", "5 stop") == "ok" and poll("mode") == `"automatic"`
+    give("clock", ["1 advance 60"])
+    expect is_hull_near(900)
+  })
+}
+
+test "a refused move doesn't take back a stop" {
+  with_paused_server(() => {
+    give("a", ["1 gangway in_use"])
+    expect ask("a", "3 move 0 900") == "gangway_in_use"
+    expect ask("a", "2 stop") == "ok" and poll("mode") == `"manual"`
+  })
+}
+
+test "a stop that was overtaken by a pay brakes every winch, but only once" {
+  with_paused_server(() => {
+    give("a", ["1 haul bow_bank 500", "3 pay stern_river 100", "2 stop", "4 advance 10"])
+    expect winch_field(0, "paid_out_mm") == "21819" and winch_field(3, "paid_out_mm") == "28532"
+    give("a", ["5 pay stern_river 100"])
+    expect ask("a", "2 stop") == "stale"
+    give("a", ["6 advance 10"])
+    expect winch_field(3, "paid_out_mm") == "28632"
+  })
+}
+
+test "neither another sender's move nor a hold with the same id takes back a stop" {
+  with_paused_server(() => {
+    give("a", ["9 move 0 900"])
+    expect ask("b", "1 stop") == "ok" and poll("mode") == `"manual"`
+    give("a", ["10 hold"])
+    expect ask("a", "10 stop") == "ok" and poll("mode") == `"manual"`
+  })
+}
+
+test "an old copy of gangway in_use is obeyed" {
+  with_paused_server(() => {
+    give("a", ["1 gangway in_use", "2 gangway clear", "1 gangway in_use"])
+    expect poll("gangway").ends_with(`"in_use":true}`)
   })
 }
 
