@@ -277,6 +277,7 @@ table Order | words: Str         | command: Command? {
   move_out  | "move 0 900"       | :move(0, 900)
   move_in   | "move 0 -900"      | :move(0, -900)
   pay       | "pay bow_bank 150" | :pay(:bow_bank, 150)
+  hold      | "hold"             | :hold
   reset     | "reset"            | :reset
   stop      | "stop"             | :stop
   board     | "gangway in_use"   | :gangway_in_use
@@ -296,8 +297,18 @@ type Events = List<Event> where it.size <= 40
 
 data Sent { client: Client, id: Int, order: Order, time: MonotonicTime }
 
-// A school that remembers every sender's highest id forever, with the answer that it gave.
-type Model { school: School = School(), highest: Map<Client, (Int, Text)> = Map() }
+// A school that keeps a list of every datagram that was new, with the answer that it gave, and of
+// every one that it carried out. It heeds those that arrived within the time `memory`.
+type Model {
+  memory: Duration,
+  school: School = School(),
+  answered: List<(Sent, Text)> = [],
+  carried_out: List<Sent> = [],
+}
+
+fn Model.heeds(self, earlier: Sent, sent: Sent) -> Bool {
+  earlier.client == sent.client and sent.time - earlier.time < @memory
+}
 
 fn Model.carry_out(edit self, order: Order) -> Text {
   command = order.command else {
@@ -308,22 +319,50 @@ fn Model.carry_out(edit self, order: Order) -> Text {
   if @school.obey(command) is none { "ok" } else { "gangway_in_use" }
 }
 
+// Returns the answer to a datagram whose id isn't new.
+fn Model.answer_if_old(self, sent: Sent) -> Text? {
+  (latest, answer) = try @answered.last_where(((earlier, _)) => @heeds(earlier, sent))
+  if sent.id > latest.id { return none }
+  if sent.id == latest.id and sent.order == latest.order { answer } else { "stale" }
+}
+
+fn Model.is_spent(self, stop: Sent) -> Bool {
+  @carried_out.any(
+    earlier => @heeds(earlier, stop) and match earlier.order {
+      :stop => earlier.id >= stop.id
+      :move_out | :move_in | :hold | :reset => earlier.id > stop.id
+      :advance | :pay | :board | :clear => false
+    }
+  )
+}
+
 fn Model.receive(edit self, sent: Sent) -> Text {
-  if @highest.get(sent.client) is some((id, answer)) and sent.id <= id {
-    if sent.order is :stop | :board { return @carry_out(sent.order) }
-    return if sent.id == id { copy answer } else { "stale" }
+  old_answer = @answer_if_old(sent)
+  is_obeyed = match sent.order {
+    :stop => not @is_spent(sent)
+    :board => true
+    else => old_answer is none
   }
 
+  if not is_obeyed { return old_answer else "stale" }
   answer = @carry_out(sent.order)
-  @highest[sent.client] = (sent.id, copy answer)
+  if old_answer is none { @answered.push((sent, answer)) }
+  if answer == "ok" { @carried_out.push(sent) }
   answer
+}
+
+// Gives the server and the model the same datagram now, and compares their answers and schools.
+fn Model.compare(edit self, client: Client, id: Int, order: Order) {
+  answer = @receive(Sent { client, id, order, time: Clock.monotonic() })
+  expect ask(client.name, "{id} {order.words}") == answer
+  expect send("monitor", "1 status") == protocol.status_reply(1, status_of(@school)).trim()
 }
 
 test "however datagrams are repeated and delayed, each is carried out once and in order" (
   events: Events,
 ) {
   with_paused_server(() => {
-    var model = Model {}, history = List<Sent>()
+    var model = Model { memory: forever }, history = List<Sent>()
     for event in events {
       if event is :deliver(client, order) | :delay(client, order) {
         history.push(Sent { client, id: history.size, order, time: Clock.monotonic() })
@@ -342,8 +381,27 @@ test "however datagrams are repeated and delayed, each is carried out once and i
       recent = history.filter(sent => Clock.monotonic() - sent.time < 60s)
       if recent.is_empty() { continue }
       sent = recent[recent.size - 1 - back % recent.size]
-      expect ask(sent.client.name, "{sent.id} {sent.order.words}") == model.receive(sent)
-      expect send("monitor", "1 status") == protocol.status_reply(1, status_of(model.school)).trim()
+      model.compare(sent.client, sent.id, sent.order)
+    }
+  })
+}
+
+// With so few ids and senders, they often tie, and start again while something is remembered.
+type SmallId = Int where 0 <= it <= 5
+type Arrival = from_helm(SmallId, Order) | stop_from(Client, SmallId) | pause(PauseSeconds)
+type Arrivals = List<Arrival> where it.size <= 40
+
+test "whatever the ids, a stop is obeyed unless it's a repeat or was taken back that minute" (
+  arrivals: Arrivals,
+) {
+  with_paused_server(() => {
+    var model = Model { memory: 60s }
+    for arrival in arrivals {
+      match arrival {
+        :from_helm(id, order) => model.compare(:helm, id, order)
+        :stop_from(client, id) => model.compare(client, id, :stop)
+        :pause(seconds) => wait(Duration.from_seconds(seconds))
+      }
     }
   })
 }
