@@ -14,8 +14,6 @@
   doesn't. In `current 3000 0`, `pay bow_bank 8000` puts 28 kN on the other bow line.
 - **May any client clear the gangway?** There's one flag for all senders, so one client's
   `gangway clear` ends another's `gangway in_use`. Each could instead have to clear its own.
-- **Should an old copy of `stop` or `gangway in_use` be obeyed?** It is, since halting seems safer.
-  But a copy of `stop` then undoes a later `hold`, and nothing tends the lines as the river rises.
 - **Should a `busy` server remember `stop` and `gangway in_use`?** It obeys them but keeps no record,
   so that its memory is bounded. If it has room again when that sender's older `gangway clear`
   arrives, the gangway is freed. That takes 100,000 senders on this machine.
@@ -30,6 +28,9 @@
 4. The line on a drum plus the line paid out is always that line's full length.
 5. A dragging anchor is reported, and one that holds never is.
 6. A datagram that comes twice, or up to a minute late, never moves the school a second time.
+7. Within its minute, a `stop` is carried out at most once, and never undoes the same sender's later
+   `move`, `hold` or `reset`. A `busy` server is let off for the senders that it can't remember.
+8. Any other `stop` always brakes the winches.
 
 ## Other rules
 - Automatic tending brings every line to at least 2 kN (less 20 N for rounding) once the hull is at
@@ -43,5 +44,9 @@
 - A `pay` or `haul` replaces that winch's unfinished order, and leaves the other winches' orders alone.
 - A haul is also stopped if it would add to the load on a line that's already overloaded.
 - Paying out is never stopped by the tension limit, even if it throws the load on another line.
+- A sender's latest command is the first to arrive with its highest id. So a `stop` that was obeyed
+  late, or that shared its id with another command, is answered `ok` once and then `stale`.
+- A late `stop` is remembered for a minute from when it's obeyed. A sender that starts its ids again
+  within that minute has its other commands accepted, but not a `stop` with that id or a lower one.
 - The bank stops a hull that's set against it.
 - If the process is stalled, simulated time falls behind and doesn't catch up.

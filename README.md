@@ -55,8 +55,16 @@ The reply is a line of JSON, such as `{"id":1,"ok":true}` or `{"id":2,"ok":false
 Give each command a higher id than the last, and if no reply comes, send it again unchanged. The
 server remembers the latest command from each address and port for a minute, and answers a repeat
 without carrying it out again. The minute runs from the first copy, so stop resending before it ends,
-and keep to one socket. `stop` and `gangway in_use` are always obeyed, even late or twice, but a
-server that's `busy` doesn't remember them. Polls can have any id.
+and keep to one socket. Polls can have any id.
+
+`gangway in_use` is always obeyed, even late or twice. A `stop` is obeyed however late it is, unless
+in the last minute the server has carried out one of these from the same sender:
+- a `stop` with the same id or a higher one
+- a `move`, `hold` or `reset` with a higher id. One that was refused doesn't count.
+
+Then the `stop` changes nothing, and is answered `ok` if it repeats that sender's latest command,
+and otherwise `stale`. A server that's `busy` obeys `stop` and `gangway in_use` but doesn't remember
+them, so it obeys their copies too.
 
 ## The status
 | Field | Meaning |
@@ -99,8 +107,8 @@ time or by `advance`.
   farther off than the river and the anchors have put it. This too is checked on every step, and
   what's proved is that none skips the check. That the winches then bring it back is only tested.
 - For a minute after a command or an `advance` changes the school, none from that sender with the
-  same id or a lower one changes it. That leaves out `stop` and `gangway in_use` both ways: they're
-  obeyed even if they're old, and that they make older commands stale is only tested.
+  same id or a lower one changes it. That leaves out `stop` and `gangway in_use` both ways: they can
+  be obeyed even if they're old, and that they make older commands stale is only tested.
 - The school refuses a command only if the gangway is in use, or if it would pass an end of the line.
 
 The proofs begin with a parsed request and end before the reply is encoded. They cover the calls

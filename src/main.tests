@@ -179,7 +179,7 @@ test "a copy of a refused move is still refused once the gangway is clear" {
 
 test "an overtaken command is stale, unless it halts the school" {
   with_paused_server(() => {
-    expect ask("a", "9 move 0 900") == "ok"
+    expect ask("a", "4 move 0 900") == "ok" and ask("a", "9 level 2000") == "ok"
     expect ask("a", "8 gangway in_use") == "ok" and ask("a", "5 stop") == "ok"
     expect ask("a", "7 gangway clear") == "stale" and ask("a", "9 gangway clear") == "stale"
     expect poll("gangway").ends_with(`"in_use":true}`) and poll("mode") == `"manual"`
@@ -259,6 +259,35 @@ test "neither another sender's move nor a hold with the same id takes back a sto
     expect ask("b", "1 stop") == "ok" and poll("mode") == `"manual"`
     give("a", ["10 hold"])
     expect ask("a", "10 stop") == "ok" and poll("mode") == `"manual"`
+  })
+}
+
+test "a late stop is remembered for a minute of its own, though its sender's ids start again" {
+  with_paused_server(() => {
+    give("a", ["9 level 3000"])
+    wait(50s)
+    give("a", ["5 stop"])
+
+    // This command also has the server forget what's old.
+    wait(59s)
+    give("b", ["1 hold"])
+    expect ask("a", "5 stop") == "stale"
+    give("a", ["1 hold"])
+    expect ask("a", "5 stop") == "stale" and poll("mode") == `"automatic"`
+    wait(1s)
+    expect ask("a", "5 stop") == "ok" and poll("mode") == `"manual"`
+  })
+}
+
+test "a hold takes back older stops for a minute, whatever follows it" {
+  with_paused_server(() => {
+    give("a", ["5 hold"])
+    wait(59s)
+    give("a", ["6 gangway in_use", "1 gangway in_use", "7 advance 1"])
+    expect ask("a", "8 reset") == "gangway_in_use"
+    expect ask("a", "4 stop") == "stale" and poll("mode") == `"automatic"`
+    wait(1s)
+    expect ask("a", "4 stop") == "ok" and poll("mode") == `"manual"`
   })
 }
 

@@ -1,4 +1,4 @@
-// Remembers each sender's latest change, since a datagram can come twice or out of order.
+// Remembers what each sender has lately asked for, since a datagram can come twice or out of order.
 import net
 import shared_state { Table, Visitor }
 import ./protocol { Change, Outcome }
@@ -10,17 +10,27 @@ pub data Attempt { sender: net.Peer, id: Int, change: Change, time: MonotonicTim
 
 data Latest { attempt: Attempt, outcome: Outcome }
 
-pub type Senders { latest: Table<net.Peer, Latest> = Table(), last_sweep: MonotonicTime? = none }
+// The id of a command that was carried out, and when.
+data Mark { id: Int, time: MonotonicTime }
+
+// Each part has a minute of its own, since a late stop is carried out after the latest change.
+data Record {
+  latest: Latest,
+  last_stop: Mark? = none,
+  last_start: Mark? = none,  // a `move`, `hold` or `reset`, which starts automatic tending
+}
+
+pub type Senders { records: Table<net.Peer, Record> = Table(), last_sweep: MonotonicTime? = none }
 
 pub fn Senders.new() -> Senders { Senders {} }
 
-pub fn Senders.visit_tables(edit self, edit visitor: Visitor) { @latest.visit(edit visitor) }
+pub fn Senders.visit_tables(edit self, edit visitor: Visitor) { @records.visit(edit visitor) }
 
 // Whether this attempt is remembered, or else a later one from its sender that supersedes it.
 pub spec fn Senders.remembers(self, attempt: Attempt) -> Bool {
-  @latest.get(attempt.sender) is some(latest)
-    and latest.attempt.id >= attempt.id
-    and latest.attempt.time >= attempt.time
+  @records.get(attempt.sender) is some(record)
+    and record.latest.attempt.id >= attempt.id
+    and record.latest.attempt.time >= attempt.time
 }
 
 pub spec fn Attempt.is_within_a_minute(self, now: MonotonicTime) -> Bool {
@@ -35,10 +45,17 @@ pub spec fn forgets_nothing_recent(before: Senders, after: Senders, now: Monoton
 
 fn Latest.is_recent(self, now: MonotonicTime) -> Bool { now - @attempt.time < memory_time }
 
-// Returns the answer to an attempt that isn't to be carried out, or none if it's new.
+fn Mark.is_recent(self, now: MonotonicTime) -> Bool { now - @time < memory_time }
+
+// The last start is left out, since it's never newer than the latest change.
+fn Record.is_recent(self, now: MonotonicTime) -> Bool {
+  @latest.is_recent(now) or (@last_stop is some(stop) and stop.is_recent(now))
+}
+
+// Returns the answer to an attempt that's old or can't be remembered, or none if it's new.
 pub fn Senders.screen(self, attempt: Attempt) -> Outcome? {
-  latest = @latest.get(attempt.sender) else {
-    return if @latest.size() < max_senders { none } else { :busy }
+  latest = @records.get(attempt.sender)?.latest else {
+    return if @records.size() < max_senders { none } else { :busy }
   }
 
   if attempt.id > latest.attempt.id or not latest.is_recent(attempt.time) { return none }
@@ -46,8 +63,27 @@ pub fn Senders.screen(self, attempt: Attempt) -> Outcome? {
   if is_repeat { latest.outcome } else { :stale }
 }
 
+// Whether a stop's sender has had it or a later one carried out already, or has taken it back.
+pub fn Senders.is_spent(self, stop: Attempt) -> Bool {
+  record = @records.get(stop.sender) else return false
+  (record.last_stop is some(mark) and mark.is_recent(stop.time) and mark.id >= stop.id)
+    or (record.last_start is some(mark) and mark.is_recent(stop.time) and mark.id > stop.id)
+}
+
 pub fn Senders.remember(edit self, attempt: Attempt, outcome: Outcome) {
-  @latest.put(attempt.sender, Latest { attempt, outcome })
+  latest = Latest { attempt, outcome }
+  @records.get_or_insert(attempt.sender, Record { latest }).latest = latest
+}
+
+// A sender has no record only if the server is too busy to keep one.
+pub fn Senders.mark_carried_out(edit self, attempt: Attempt) {
+  edit record = @records.get_to_edit(attempt.sender) else return
+  mark = Mark { id: attempt.id, time: attempt.time }
+  match attempt.change {
+    :command(:stop) => record.last_stop = mark
+    :command(:move(_, _) | :hold | :reset) => record.last_start = mark
+    else => {}
+  }
 }
 
 // This visits every sender, so it acts only once in each `memory_time`.
@@ -57,8 +93,10 @@ pub fn Senders.forget_old(edit self, now: MonotonicTime) {
   if @last_sweep is some(time) and now - time < memory_time { return }
 
   // A proof can't see which rows `retain` keeps.
-  for sender in @latest.keys() {
-    if @latest.get(sender) is some(latest) and not latest.is_recent(now) { @latest.remove(sender) }
+  for sender in @records.keys() {
+    if @records.get(sender) is some(record) and not record.is_recent(now) {
+      @records.remove(sender)
+    }
   }
 
   @last_sweep = now

@@ -78,14 +78,19 @@ fn Simulator.apply_once(edit self, attempt: Attempt) -> Outcome {
   claim if attempt.change is :command(:gangway_in_use) { @school.is_gangway_in_use() }
 
   @senders.forget_old(attempt.time)
-  if @senders.screen(attempt) is some(answer) {
-    // It's safer to halt for an old message than to ignore one that was only overtaken.
-    is_halt = attempt.change is :command(:stop | :gangway_in_use)
-    return if is_halt { @apply(attempt.change) } else { answer }
+  screened = @senders.screen(attempt)
+
+  // It's safer to halt for an old message than to ignore one that was only overtaken.
+  is_obeyed = match attempt.change {
+    :command(:stop) => not @senders.is_spent(attempt)
+    :command(:gangway_in_use) => true
+    else => screened is none
   }
 
+  if not is_obeyed { return screened else :stale }
   outcome = @apply(attempt.change)
-  @senders.remember(attempt, outcome)
+  if screened is none { @senders.remember(attempt, outcome) }
+  if outcome is :done { @senders.mark_carried_out(attempt) }
   outcome
 }
 

@@ -70,13 +70,22 @@ def obeys_concurrent_repeats_once():
 
 
 def still_halts_when_full_of_senders():
-    with server("--paused"), connect() as latecomer:
-        for i in range(100_000):
+    with server("--paused"), connect() as regular, connect() as latecomer:
+        assert ask(regular, "1 stop")["ok"]
+        for i in range(99_999):
             with connect(f"127.{1 + (i >> 16)}.{(i >> 8) & 255}.{i & 255}") as client:
                 assert ask(client, "1 level 2000")["ok"]
         assert ask(latecomer, "1 move 0 100")["error"] == "busy"
         assert ask(latecomer, "2 gangway in_use")["ok"]
         assert ask(latecomer, "3 status")["status"]["gangway"]["in_use"]
+
+        # A sender that's known is still remembered, and one that isn't is obeyed every time.
+        for i in [2, 3]:
+            assert ask(regular, f"{i} hold")["ok"]
+            assert ask(regular, "1 stop")["error"] == "stale"
+            assert ask(regular, "0 status")["status"]["mode"] == "automatic"
+            assert ask(latecomer, "4 stop")["ok"]
+            assert ask(regular, "0 status")["status"]["mode"] == "manual"
 
 
 keeps_real_time()
