@@ -109,6 +109,11 @@ time or by `advance`.
 - For a minute after a command or an `advance` changes the school, none from that sender with the
   same id or a lower one changes it. That leaves out `stop` and `gangway in_use` both ways: they can
   be obeyed even if they're old, and that they make older commands stale is only tested.
+- A `stop` changes nothing in the school if, in the last minute, that sender's `stop` with the same
+  id or a higher one was carried out, or its `move`, `hold` or `reset` with a higher id was accepted.
+  Any other `stop` ends automatic tending and every winch's order. This takes it that the clock never
+  runs backward, and doesn't count a `stop` that the server was too `busy` to remember. The reply,
+  and that a winch with no order stays still, are only tested.
 - The school refuses a command only if the gangway is in use, or if it would pass an end of the line.
 
 The proofs begin with a parsed request and end before the reply is encoded. They cover the calls
@@ -121,6 +126,6 @@ that return. Overflow and indexes are checked at run time wherever the compiler 
   when NOTES.md says that they do. This is tried from drawn lines, stations and rivers.
 - That an anchor is named once it has really dragged 25 cm, and never before 5 cm, in drawn rivers.
 - That each new datagram is carried out, and that a repeat gets the same answer. Drawn orders, repeats
-  and delays from three senders are compared with a model.
+  and delays from three senders are compared with a model, and so are ids that tie or start again.
 - That old senders are forgotten, so that `busy` ends. That takes over a minute, so it's in slow/,
   which `stet test` doesn't run.

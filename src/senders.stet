@@ -43,6 +43,39 @@ pub spec fn forgets_nothing_recent(before: Senders, after: Senders, now: Monoton
   }
 }
 
+// Whether this attempt's id is above that of its sender's latest change, if that's in the last
+// minute.
+pub spec fn Senders.is_new(self, attempt: Attempt) -> Bool {
+  if @records.get(attempt.sender) is some(record) {
+    record.latest.attempt.id < attempt.id or attempt.time - record.latest.attempt.time >= 60s
+  }
+}
+
+pub spec fn Senders.has_no_room_for(self, sender: net.Peer) -> Bool {
+  not @records.has(sender) and @records.size() >= 100_000
+}
+
+// Whether the records could have been made by this time, on a clock that never runs backward.
+pub spec fn Senders.is_in_order(self, now: MonotonicTime) -> Bool {
+  every sender: net.Peer {
+    if @records.get(sender) is some(record) { record.is_in_order(now) }
+  }
+}
+
+// This carries what's claimed of one request on to the next.
+pub proof fn stays_in_order(senders: Senders, now: MonotonicTime, later: MonotonicTime) {
+  claim if senders.is_in_order(now) and later >= now { senders.is_in_order(later) }
+}
+
+spec fn Record.is_in_order(self, now: MonotonicTime) -> Bool {
+  @latest.attempt.time <= now
+    and (if @last_stop is some(stop) { stop.time <= now })
+    and if @last_start is some(start) {
+      start.time <= @latest.attempt.time
+        and (start.id <= @latest.attempt.id or now - start.time >= 60s)
+    }
+}
+
 fn Latest.is_recent(self, now: MonotonicTime) -> Bool { now - @attempt.time < memory_time }
 
 fn Mark.is_recent(self, now: MonotonicTime) -> Bool { now - @time < memory_time }
@@ -89,6 +122,14 @@ pub fn Senders.mark_carried_out(edit self, attempt: Attempt) {
 // This visits every sender, so it acts only once in each `memory_time`.
 pub fn Senders.forget_old(edit self, now: MonotonicTime) {
   claim forgets_nothing_recent(old self, self, now)
+  claim if (old self).is_in_order(now) {
+    @is_in_order(now) and every attempt: Attempt {
+      if attempt.time >= now {
+        @is_spent(attempt) == (old self).is_spent(attempt)
+          and @is_new(attempt) == (old self).is_new(attempt)
+      }
+    }
+  }
 
   if @last_sweep is some(time) and now - time < memory_time { return }
 

@@ -18,7 +18,12 @@ spec fn is_safe_change(before: School, after: School) -> Bool {
     or any steps: Int { is_safe_run(before, after, steps) }
 }
 
-pub fn Simulator.new() -> Simulator { Simulator { school: School(), senders: Senders() } }
+pub fn Simulator.new() -> Simulator {
+  claim every now: MonotonicTime { result.senders.is_in_order(now) }
+  claim every stop: Attempt { not result.senders.is_spent(stop) }
+
+  Simulator { school: School(), senders: Senders() }
+}
 
 pub fn Simulator.visit_tables(edit self, edit visitor: Visitor) {
   @senders.visit_tables(edit visitor)
@@ -51,6 +56,13 @@ pub fn Simulator.answer(edit self, sender: net.Peer, request: Request, now: Mono
     acts_at_most_once(old self, Attempt { sender, id: request.id, change, time: now }, self)
   }
 
+  claim if request.body is :change(change) {
+    attempt = Attempt { sender, id: request.id, change, time: now }
+    brakes_unless_spent(old self, attempt, self) and spends_the_right_stops(old self, attempt, self)
+  } else {
+    identical(@senders, old @senders)
+  }
+
   match request.body {
     :ping => protocol.ok_reply(request.id)
     :status => protocol.status_reply(request.id, status_of(@school))
@@ -74,7 +86,43 @@ spec fn acts_at_most_once(before: Simulator, attempt: Attempt, after: Simulator)
   }
 }
 
+// A stop that's spent changes nothing, and any other brakes every winch.
+spec fn brakes_unless_spent(before: Simulator, attempt: Attempt, after: Simulator) -> Bool {
+  if attempt.change is not :command(:stop) { return true }
+  if not before.senders.is_in_order(attempt.time) { return true }
+  if before.senders.is_spent(attempt) { return identical(after.school, before.school) }
+  after.school.orders is :manual(turns) and turns == [0; 4]
+}
+
+// From now on, the stops that are spent are those that were before, and those that this attempt
+// spends. A server that's too busy to remember the attempt is let off the latter.
+spec fn spends_the_right_stops(before: Simulator, attempt: Attempt, after: Simulator) -> Bool {
+  if not before.senders.is_in_order(attempt.time) { return true }
+  is_remembered = not after.senders.has_no_room_for(attempt.sender)
+  after.senders.is_in_order(attempt.time) and every stop: Attempt {
+    if stop.time >= attempt.time {
+      after.senders.is_spent(stop)
+        == (before.senders.is_spent(stop) or (is_remembered and spends(before, attempt, stop)))
+    }
+  }
+}
+
+// For a minute, a stop that's carried out spends its sender's stops up to its own id, and a `move`,
+// `hold` or `reset` that's accepted spends those below its id.
+spec fn spends(before: Simulator, attempt: Attempt, stop: Attempt) -> Bool {
+  if stop.sender != attempt.sender or not attempt.is_within_a_minute(stop.time) { return false }
+  is_later = before.senders.is_new(attempt) and stop.id < attempt.id
+  match attempt.change {
+    :command(:stop) => not before.senders.is_spent(attempt) and stop.id <= attempt.id
+    :command(:hold) => is_later
+    :command(:move(_, _) | :reset) => is_later and not before.school.is_gangway_in_use()
+    else => false
+  }
+}
+
 fn Simulator.apply_once(edit self, attempt: Attempt) -> Outcome {
+  claim brakes_unless_spent(old self, attempt, self)
+  claim spends_the_right_stops(old self, attempt, self)
   claim if attempt.change is :command(:gangway_in_use) { @school.is_gangway_in_use() }
 
   @senders.forget_old(attempt.time)
@@ -95,6 +143,13 @@ fn Simulator.apply_once(edit self, attempt: Attempt) -> Outcome {
 }
 
 fn Simulator.apply(edit self, change: Change) -> Outcome {
+  claim identical(@senders, old @senders)
+  claim if change is :command(:stop) { @school.orders is :manual(turns) and turns == [0; 4] }
+  claim if change is :command(:stop | :hold) { result is :done }
+  claim if change is :command(:move(_, _) | :reset) {
+    (result is :done) == not (old @school).is_gangway_in_use()
+  }
+
   match change {
     :command(command) => if @school.obey(command) is some(refusal) { return :refused(refusal) }
     :advance(seconds) => @school.advance(Duration.from_seconds(seconds))
