@@ -1,25 +1,7 @@
 # Notes
 
 ## Open questions
-- **May the winches turn at all while the gangway is in use?** Braked lines would tighten as the
-  river rises, so automatic tending goes on, but only to keep the hull where it is. Moving the hull
-  and turning a winch by hand both count as repositioning.
-- **May people board while a line is slack?** `gangway in_use` is always obeyed. If a line was left
-  slack by hand, a current that swings before it's taken up can carry the hull off the landing. The
-  winches can't prevent that, and the status only shows it as `landed` being false.
-- **Should a winch give way when the river alone overloads its line?** The spec only forbids
-  hauling. Giving way to a steady flood would lose the gangway and ease nothing, so the winch holds,
-  and the line is reported as overloaded.
-- **Should paying out stop before it overloads another line?** The spec only forbids hauling, so it
-  doesn't. In `current 3000 0`, `pay bow_bank 8000` puts 28 kN on the other bow line.
-- **May any client clear the gangway?** There's one flag for all senders, so one client's
-  `gangway clear` ends another's `gangway in_use`. Each could instead have to clear its own.
-- **Should a `busy` server remember `stop` and `gangway in_use`?** It obeys them but keeps no record,
-  so that its memory is bounded. If it has room again when that sender's older `gangway clear`
-  arrives, the gangway is freed. That takes 100,000 senders on this machine.
-- **Does anyone need to reach the server from another machine?** The spec has no sign-in, and a UDP
-  sender can be forged, so it listens on the loopback address only.
-- **What are the real site's measurements?** The spec gives none, so ours are invented.
+None.
 
 ## Rules that must always hold
 1. A winch never pays out its last reserved turns of line.
@@ -41,9 +23,14 @@
   The river or a dragging anchor can, and then the winches never take it any farther.
 - A `hold` while the gangway is in use doesn't grant another 5 cm. If the hull is within 5 cm of
   where it's kept, that place stays. If it's farther, it's then kept 5 cm back toward that place.
+- `gangway in_use` reports that someone is there, so it's obeyed even with a slack line, or off the
+  landing. A swinging current can then carry the hull away, which shows only as `landed` being false.
+- There's one gangway and one flag, so any client's `gangway clear` ends any other's `gangway in_use`.
 - A `pay` or `haul` replaces that winch's unfinished order, and leaves the other winches' orders alone.
 - A haul is also stopped if it would add to the load on a line that's already overloaded.
 - Paying out is never stopped by the tension limit, even if it throws the load on another line.
+  Testers need a way to cause that.
+- A winch holds when the river alone overloads its line, and the line is reported as overloaded.
 - A sender's latest command is the first to arrive with its highest id. So a `stop` that was obeyed
   late, or that shared its id with another command, is answered `ok` once and then `stale`.
 - A late `stop` is remembered for a minute from when it's obeyed. A sender that starts its ids again
