@@ -32,8 +32,9 @@ None.
   Testers need a way to cause that.
 - A winch holds when the river alone overloads its line, and the line is reported as overloaded.
 - A sender's latest command is the first to arrive with its highest id. So a `stop` that was obeyed
-  late, or that shared its id with another command, is answered `ok` once and then `stale`.
-- A late `stop` is remembered for a minute from when it's obeyed. A sender that starts its ids again
-  within that minute has its other commands accepted, but not a `stop` with that id or a lower one.
+  late, or that reused an earlier command's id, is answered `ok` once, and its copies `stale`.
+- A late `stop` is remembered for a minute from when it's obeyed, which can outlast its sender's
+  latest command. That sender may then start its ids again, but until the `stop` is forgotten,
+  another with that id or a lower one is `stale`.
 - The bank stops a hull that's set against it.
 - If the process is stalled, simulated time falls behind and doesn't catch up.

@@ -111,7 +111,7 @@ time or by `advance`.
   be obeyed even if they're old, and that they make older commands stale is only tested.
 - A `stop` changes nothing in the school if, in the last minute, that sender's `stop` with the same
   id or a higher one was carried out, or its `move`, `hold` or `reset` with a higher id was accepted.
-  Any other `stop` ends automatic tending and every winch's order. This takes it that the clock never
+  Any other `stop` ends automatic tending and every winch's order. This assumes that the clock never
   runs backward, and doesn't count a `stop` that the server was too `busy` to remember. The reply,
   and that a winch with no order stays still, are only tested.
 - The school refuses a command only if the gangway is in use, or if it would pass an end of the line.
