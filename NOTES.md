@@ -11,14 +11,30 @@ None.
 5. A dragging anchor is reported, and one that holds never is.
 6. A datagram that comes twice, or up to a minute late, never moves the school a second time.
 7. Within its minute, a `stop` is carried out at most once, and never undoes the same sender's later
-   `move`, `hold` or `reset`. A `busy` server is let off for the senders that it can't remember.
-8. Any other `stop` always brakes the winches.
+   `move`, `hold`, `relay` or `reset`. A `busy` server is let off for the senders that it can't
+   remember.
+8. Any other `stop` always brakes the winches, and calls the boat off.
+9. Automatic tending never hauls in a *spared* line: one whose anchor is named in `slipping`, unless
+   the boat has hold of that anchor.
+10. Short of a `reset`, a name leaves `slipping` only when that anchor is back where it was first laid.
+11. The boat never moves an anchor while the gangway is in use, and never takes a line beyond the
+    tension limit.
 
 ## Other rules
 - Automatic tending brings every line to at least 2 kN (less 20 N for rounding) once the hull is at
   its station, if the current is steady at up to 2 m/s and no anchor has dragged. Lines can bear less
   on the way there. A stronger cross-current can overload two lines and leave the other two slack.
-- While the chart shows any line to be slack, automatic tending only takes up slack.
+- While the chart shows any line to be slack, and none is spared, automatic tending only takes up
+  slack.
+- Tending leaves a spared line little more load than the current needs of it at the station. The
+  2 kN minimum gives way on any line as far as that takes.
+- If the station can't be kept without hauling a spared line, that winch shows `stopped_by` as
+  `slipping`. The others hold the hull near its station. They don't pay out after it as it drifts,
+  or strain against each other in vain.
+- The boat takes 60 seconds to reach an anchor, and carries it straight back at 5 cm a second. It
+  waits while the gangway is in use, and whenever carrying would overload a line or add to an
+  overload. An anchor that it holds can't drag.
+- `stop`, `reset`, or an accepted `pay` or `haul` calls the boat off.
 - While the gangway is in use, the winches never take the hull more than 5 cm from where it's kept.
   The river or a dragging anchor can, and then the winches never take it any farther.
 - A `hold` while the gangway is in use doesn't grant another 5 cm. If the hull is within 5 cm of
