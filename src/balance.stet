@@ -19,7 +19,7 @@ fn rest_across(start: Vector, force: fn(Vector) -> Vector) -> Vector {
 }
 
 // Follows the push in ever longer strides until it turns around, and then closes in.
-fn find_zero(start: F64, push: fn(F64) -> F64) -> F64 {
+pub fn find_zero(start: F64, push: fn(F64) -> F64) -> F64 {
   first_push = push(start)
   if first_push.abs() <= force_tolerance { return start }
   var near = start, stride = if first_push > 0.0 { first_stride } else { -first_stride }

@@ -2,6 +2,7 @@
 import json
 import server/scenarios { checkpoint, send_sigterm, udp_connect_to, wait, write_bytes }
 import ./school { Command, School }
+import ./site { Line, for_each_line }
 import ./status { status_of }
 
 with scenarios
@@ -33,15 +34,34 @@ fn winch_field(index: Int, field: Str) -> Text {
   json.parse(poll("winches")).root().item(index).at(field).json()
 }
 
+// One field of every winch, in order.
+fn winch_numbers(field: Str) -> [Int; 4] {
+  winches = json.parse(poll("winches"))
+  for_each_line(line => winches.root().item(Int(line)).at(field).int())
+}
+
+// The winches that show `stopped_by` as `slipping`.
+fn held_back() -> List<Line> {
+  winches = json.parse(poll("winches"))
+  Line.all.filter(line => winches.root().item(Int(line)).json().contains(`"stopped_by":"slipping"`))
+}
+
+// Skips ahead. The ids rise with simulated time, so this mustn't follow a `reset`.
+fn skip(seconds: Int) {
+  for done in 0..seconds by 60 {
+    give("clock", ["{poll("time_ms")} advance {min(seconds - done, 60)}"])
+  }
+}
+
 // Sends each request in turn, and expects it to be answered "ok".
 fn give(client: Str, requests: [Str]) {
   for request in requests { expect ask(client, request) == "ok" }
 }
 
-fn is_hull_near(out_mm: Int) -> Bool {
+fn is_hull_near(out_mm: Int, within_mm: Int = 5) -> Bool {
   hull = json.parse(poll("hull"))
   at = hull.at("measured_mm")
-  F64(at.at("along").int()).hypot(F64(at.at("out").int() - out_mm)) <= 5.0
+  F64(at.at("along").int()).hypot(F64(at.at("out").int() - out_mm)) <= F64(within_mm)
 }
 
 test "a reply carries its request's id" {
@@ -137,13 +157,54 @@ test "a poll names a dragging anchor, until a reset" {
     at_start = send("a", "0 status")
     expect ask("a", "1 holding bow_river 1000") == "ok" and ask("a", "2 advance 30") == "ok"
     expect poll("slipping") == `["bow_river"]`
-    expect winch_field(1, "anchor_slip_mm").to_int() is some(500..=1_000)
+    expect winch_field(1, "anchor_slip_mm").to_int() is some(51..=100)
 
     // The shortened line would pull the hull upstream, if its anchor were where it was laid.
     hull = json.parse(poll("hull"))
-    expect hull.at("expected_mm").at("along").int() < -100
+    expect hull.at("expected_mm").at("along").int() < -10
     expect hull.at("measured_mm").at("along").int().abs() <= 5
     expect ask("a", "3 reset") == "ok" and send("a", "0 status") == at_start
+  })
+}
+
+test "a slipping anchor is spared, and the other winches keep the station and move it" {
+  with_paused_server(() => {
+    give("a", ["1 holding stern_bank 1000"])
+    skip(1_200)
+    paid_out = winch_numbers("paid_out_mm")[2]
+    expect poll("slipping") == `["stern_bank"]` and paid_out >= 21_700
+    expect winch_numbers("tension_n")[2] < 500 and winch_numbers("tension_n").all(n => n <= 3_000)
+    expect poll("mode") == `"automatic"` and is_hull_near(0, within_mm: 30)
+
+    give("a", ["2 move 0 -900"])
+    skip(3)
+    expect held_back().is_empty()
+    skip(297)
+    expect is_hull_near(-900, within_mm: 50) and winch_numbers("paid_out_mm")[2] >= paid_out
+    expect held_back().is_empty()
+  })
+}
+
+test "a spared line bears what the current needs of it, and isn't hauled as the river rises" {
+  with_paused_server(() => {
+    give("a", ["1 current 1500 0", "2 advance 60", "3 holding bow_bank 3500"])
+    skip(600)
+    expect winch_numbers("tension_n")[0] < 3_400 and winch_numbers("anchor_slip_mm")[0] < 200
+    expect is_hull_near(0, within_mm: 30) and held_back().is_empty()
+
+    paid_out = winch_numbers("paid_out_mm")[0]
+    give("a", ["4 level 6000"])
+    skip(600)
+    expect poll("gangway").contains(`"landed":true`) and winch_numbers("paid_out_mm")[0] >= paid_out
+  })
+}
+
+test "when an anchor holds nothing, the other winches hold the hull near its berth" {
+  with_paused_server(() => {
+    give("a", ["1 holding bow_bank 0"])
+    skip(1_200)
+    expect is_hull_near(0, within_mm: 2_200) and winch_numbers("tension_n").all(n => n <= 10_000)
+    expect winch_numbers("paid_out_mm")[0] >= 21_600 and held_back() == [:bow_bank]
   })
 }
 

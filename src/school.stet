@@ -8,6 +8,7 @@ import ./mooring {
 }
 import ./river { Bearing, LevelMm, River, SpeedMmPerSecond, current_of }
 import ./site { Line, Vector, for_each_line, to_meters }
+import ./sparing
 import ./tending
 import ./winch { Limit, Turn, Winch, line_length_mm, max_turn_per_step }
 
@@ -191,13 +192,17 @@ fn School.tend(edit self, station: Vector) {
   proved require if @boarding_station is some(kept) { identical(station, kept) }
 
   goal = @berth() + station
-  turns = tending.next_turns(@mooring.readings(), goal)
+  plan = sparing.plan(@mooring.readings(), goal, @is_slipping)
 
   // The plan can't see the slack in a line whose anchor has dragged, and so may let the hull sag.
-  @stopped_by = if @is_gangway_in_use() {
-    @mooring.turn_winches_near(turns, goal)
+  limits = if @is_gangway_in_use() {
+    @mooring.turn_winches_near(plan.turns, goal)
   } else {
-    @mooring.turn_winches(turns)
+    @mooring.turn_winches(plan.turns)
+  }
+
+  for i, limit in limits {
+    @stopped_by[i] = if plan.is_held_back[i] { :slipping } else { limit }
   }
 }
 

@@ -1,3 +1,5 @@
+import ./sharing
+
 fn School.given(edit self, commands: [Command]) {
   for command in commands { expect @obey(command) is none }
 }
@@ -5,6 +7,12 @@ fn School.given(edit self, commands: [Command]) {
 fn School.mm_from(self, station: Vector) -> Int { site.to_mm((@offset() - station).length()) }
 
 fn School.paid_out(self, line: Line) -> Int { @mooring.winches[Int(line)].paid_out_mm }
+
+// How much longer the line is than the way to where its anchor was laid.
+fn School.mm_slack(self, line: Line) -> Int {
+  span = line.span(line.charted_anchor(), @mooring.position, @mooring.river.level)
+  @paid_out(line) - site.to_mm(span.length())
+}
 
 test "the school keeps its berth as the river rises or falls and the current swings" {
   var school = School()
@@ -254,7 +262,9 @@ test "slack that a dragged anchor hides doesn't let the winches shift the hull u
   }
 
   // The winches weren't just stopped. They've taken up the slack and brought the hull back.
-  expect school.mm_from(boarded_at) <= 5 and school.mooring.tensions().all(tension => tension > 0)
+  // A line opposite a spared one bears nothing, so it's as slack as the hull is off its station.
+  expect school.mm_from(boarded_at) <= 5
+  expect Line.all.all(line => school.is_slipping[Int(line)] or school.mm_slack(line) <= 5)
 }
 
 test "repeating hold doesn't let the winches walk the hull away under the gangway" {
@@ -390,4 +400,117 @@ test "a cross-current that overloads two lines leaves the other two slack, until
   school.given([:current(2_000, 90)])
   school.advance(60s)
   expect school.mooring.tensions().all(tension => 1_980 <= tension <= 20_000)
+}
+
+// Drags these anchors by hand until they're named, makes their ground good, and tends the berth.
+fn school_sparing(lines: [Line]) -> School {
+  var school = School()
+  for line in lines { school.given([:holding(line, 1_000), :haul(line, 400)]) }
+
+  school.advance(10s)
+  for line in lines { school.given([:holding(line, 30_000)]) }
+
+  school.given([:move(0, 0)])
+  school.advance(10s)
+  expect Line.all.filter(line => school.is_slipping[Int(line)]) == lines
+  school
+}
+
+fn School.held_back(self) -> List<Line> {
+  Line.all.filter(line => @stopped_by[Int(line)] == :slipping)
+}
+
+type GentleSpeed = Int where 100 <= it <= 2_000
+
+test "sparing keeps the station with little on a spared line, or else says which is too long" (
+  spared: (Line, Line?),
+  station: (AlongMm, OutMm),
+  level: LevelMm,
+  current: (GentleSpeed, Bearing),
+) {
+  lines = Line.all.filter(line => line == spared.0 or line == spared.1)
+  var school = school_sparing(lines)
+  school.given([:level(level), :current(current.0, current.1), :move(station.0, station.1)])
+  for _ in 0..420 {
+    before = copy school
+    school.advance(1s)
+    expect lines.all(line => school.paid_out(line) >= before.paid_out(line))
+  }
+
+  missed_by = school.mm_from(Vector { x: to_meters(station.0), y: to_meters(station.1) })
+  needs = sharing.tensions_for(school.mooring.position, school.mooring.river, [true; 4])
+  for i, tension in school.mooring.tensions() {
+    need = site.nearest_int(needs[i])
+    expect tension <= max(need + 4_000, 10_000)
+
+    // Far off the station, one spared line may have to hold the hull in place of the other.
+    if school.is_slipping[i] and (lines.size == 1 or missed_by <= 700) {
+      expect tension <= need + 400
+    }
+  }
+
+  if school.held_back().is_empty() { expect missed_by <= 50 } else { expect missed_by >= 20 }
+  expect school.held_back().all(line => lines.has(line))
+}
+
+test "one spared line isn't loaded because another is too long for the station" {
+  var school = school_sparing([:bow_bank, :bow_river])
+  school.given([:level(5_339), :current(400, 2), :move(4_000, 4_000)])
+  school.advance(400s)
+  expect school.stopped_by[0] == :slipping
+    and school.mooring.tensions().all(tension => tension < 400)
+}
+
+test "with an anchor lost, tending holds the hull about as near as the brakes would" {
+  var school = School()
+  (along, out) = each((0, 0), (4_000, 4_000), (-4_000, -1_000))
+  school.given([:move(along, out), :current(1_000, each(0, 150))])
+  school.advance(70s)
+  lost = each(Line.all)
+  school.given([:holding(lost, 0)])
+  while not school.is_slipping[Int(lost)] { school.step() }
+
+  var braked = copy school
+  braked.given([:stop])
+  braked.advance(200s)
+  school.advance(200s)
+  station = Vector { x: to_meters(along), y: to_meters(out) }
+  expect school.mm_from(station) <= braked.mm_from(station) + 300
+  expect school.mooring.tensions().all(tension => tension <= 10_000)
+}
+
+test "in still water, a spared line is held back if it would have to tow the hull" {
+  var school = school_sparing([:bow_bank])
+  school.given([:current(0, 0), :move(3_000, 3_000)])
+  school.advance(60s)
+  expect school.mm_from(Vector { x: 3.0, y: 3.0 }) <= 5 and school.held_back().is_empty()
+  school.given([:move(-3_000, -1_000)])
+  school.advance(120s)
+  expect school.held_back() == [:bow_bank]
+}
+
+test "a spared line is left slack, but can be hauled by hand" {
+  var school = school_sparing([:stern_bank])
+  start = school.paid_out(:stern_bank)
+  school.given([:pay(:stern_bank, 2_000)])
+  school.advance(20s)
+  school.given([:move(0, 900)])
+  school.advance(30s)
+  expect school.paid_out(:stern_bank) == start + 2_000
+  expect school.mm_from(Vector { x: 0.0, y: 0.9 }) <= 5
+  school.given([:haul(:stern_bank, 500)])
+  school.advance(5s)
+  expect school.paid_out(:stern_bank) == start + 1_500
+}
+
+test "an anchor that slips under the gangway is spared without shifting the hull" {
+  var school = School()
+  weak = each(Line.all)
+  school.given([:gangway_in_use, :holding(weak, 1_000)])
+  for _ in 0..300 {
+    school.step()
+    expect school.mm_from(Vector.zero()) <= 50
+  }
+
+  expect school.is_slipping[Int(weak)] and school.mooring.tensions()[Int(weak)] < 500
 }

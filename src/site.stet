@@ -17,6 +17,16 @@ pub table Line | fairlead_x: F64 | fairlead_y: F64 | anchor_x: F64 | anchor_y: F
   stern_river  | 6.0             | 3.0             | 26.0          | 35.0          | -2.0
 }
 
+// The line at the far corner, which pulls almost straight against this one.
+pub fn Line.opposite(self) -> Line {
+  match self {
+    :bow_bank => :stern_river
+    :bow_river => :stern_bank
+    :stern_bank => :bow_river
+    :stern_river => :bow_bank
+  }
+}
+
 // Where the anchor was laid.
 pub fn Line.charted_anchor(self) -> Vector { Vector { x: @anchor_x, y: @anchor_y } }
 

@@ -9,10 +9,10 @@ import ./site { Line, Vector, for_each_line }
 import ./winch { Turn, max_turn_per_step }
 
 // No line is left with less than this, in newtons, so none is slack when the current swings.
-const pretension = 2_000.0
+pub const pretension = 2_000.0
 
 // The winches aim only this many meters ahead, which keeps the lines taut all through a long move.
-const lookahead = 0.25
+pub const lookahead = 0.25
 
 // In newtons a meter. See `shared_tensions`.
 const spring_stiffness = 10_000.0
@@ -40,7 +40,16 @@ fn spring_tension(direction: Vector, give: Vector) -> F64 {
 
 // The millimeters of line that hold the hull at `position`, if the anchors have slipped this far.
 pub fn lengths_for(position: Vector, river: River, slips: [F64; 4] = [0.0; 4]) -> [Int; 4] {
-  tensions = shared_tensions(position, river)
+  lengths_under(shared_tensions(position, river), position, river, slips)
+}
+
+// The millimeters of line that bear these tensions when the hull is at `position`.
+pub fn lengths_under(
+  tensions: [F64; 4],
+  position: Vector,
+  river: River,
+  slips: [F64; 4],
+) -> [Int; 4] {
   for_each_line(line => {
     span = line.span(line.charted_anchor(), position, river.level).length()
     site.to_mm(hull.unstretched_length(span - slips[Int(line)], tensions[Int(line)]))
@@ -66,7 +75,7 @@ fn has_slack(readings: Readings, line: Line) -> Bool {
 }
 
 // Slows all four winches alike, so that none runs ahead and fights the others.
-fn in_step(changes: [Int; 4]) -> [Turn; 4] {
+pub fn in_step(changes: [Int; 4]) -> [Turn; 4] {
   var largest = max_turn_per_step
   for change in changes { largest = max(largest, change.abs()) }
 

@@ -20,7 +20,7 @@ pub type Winch { pub readonly on_drum_mm: Int, pub readonly paid_out_mm: Int }
 pub type Turn = Int where -line_length_mm <= it <= line_length_mm
 
 // What can keep a winch from turning.
-pub type Limit = reserved_turns | end_of_line | tension_limit
+pub type Limit = reserved_turns | end_of_line | tension_limit | slipping
 
 pub fn Winch.new(paid_out_mm: Int) -> Winch {
   require min_paid_out_mm <= paid_out_mm <= line_length_mm - reserve_mm
