@@ -15,6 +15,8 @@ const usual_holding = 30_000
 const drag_per_newton = 2e-6    // meters a step
 const max_drag_per_step = 0.01  // meters
 
+const carry_per_step = 0.005  // meters
+
 // The most level pull, in newtons, that an anchor takes without moving.
 pub type Holding = Int where 0 <= it <= 1_000_000
 
@@ -68,11 +70,16 @@ pub fn Mooring.set_holding(edit self, line: Line, holding: Holding) {
   @holding[Int(line)] = holding
 }
 
-// One step of all that happens by itself: anchors drag, and the river moves toward `goal`.
-pub fn Mooring.drifted(self, goal: River) -> Mooring {
+// One step of all that happens by itself: the river moves toward `goal`, and anchors drag, except
+// for one that's `held`.
+pub fn Mooring.drifted(self, goal: River, held: Line? = none) -> Mooring {
   claim result.winches == @winches
+  claim if held is some(line) { has_same_anchor(self, result, line) }
 
-  anchors = for_each_line(line => @anchors[Int(line)] + @anchor_drag(line))
+  anchors = for_each_line(line => {
+    if line == held { @anchors[Int(line)] } else { @anchors[Int(line)] + @anchor_drag(line) }
+  })
+
   river = @river.step_toward(goal)
   position = rigging_of(anchors, @winches).settle(@position, river)
   Mooring { ..self, anchors, river, position }
@@ -83,6 +90,33 @@ fn Mooring.anchor_drag(self, line: Line) -> Vector {
   excess = pull.length() - F64(@holding[Int(line)])
   if excess <= 0.0 { return Vector.zero() }
   pull.scale(-min(excess * drag_per_newton, max_drag_per_step) / pull.length())
+}
+
+pub spec fn has_same_anchor(before: Mooring, after: Mooring, line: Line) -> Bool {
+  identical(after.anchors[Int(line)], before.anchors[Int(line)])
+}
+
+// Whether the anchor is just where it was first laid.
+pub fn Mooring.is_as_charted(self, line: Line) -> Bool {
+  @anchors[Int(line)] == line.charted_anchor()
+}
+
+// Returns the mooring once this anchor has been carried a step back toward where it was first laid.
+// That's tried on a copy, and nothing moves unless it proves safe once the hull has settled.
+pub fn Mooring.carried(self, line: Line) -> Mooring {
+  claim result.winches == @winches
+  claim overloads_no_line(self, result)
+
+  var anchors = copy @anchors
+  anchors[Int(line)] = site.move_toward(anchors[Int(line)], line.charted_anchor(), carry_per_step)
+  position = rigging_of(anchors, @winches).settle(@position, @river)
+  trial = Mooring { ..self, anchors, position }
+  if adds_no_overload(@tensions(), trial.tensions()) { trial } else { self }
+}
+
+// A line that ends over the limit bore at least as much before.
+pub spec fn overloads_no_line(before: Mooring, after: Mooring) -> Bool {
+  every i in 0..4 { after.tensions()[i] <= max(20_000, before.tensions()[i]) }
 }
 
 // Makes each turn that's safe, and returns the limit that stopped each of the others.
@@ -186,7 +220,11 @@ fn Mooring.haul(edit self, index: Int, turn: Turn) -> Limit? {
 }
 
 fn is_safe_haul(hauled: Int, before: [Int; 4], after: [Int; 4]) -> Bool {
-  after[hauled] <= tension_limit and every i in 0..4 { after[i] <= max(tension_limit, before[i]) }
+  after[hauled] <= tension_limit and adds_no_overload(before, after)
+}
+
+fn adds_no_overload(before: [Int; 4], after: [Int; 4]) -> Bool {
+  every i in 0..4 { after[i] <= max(tension_limit, before[i]) }
 }
 
 // Makes only those of the turns that don't take the hull away from `goal`.
