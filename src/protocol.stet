@@ -41,6 +41,8 @@ fn parse_command(words: [Str]) -> Command fails Mistake {
     ["haul", name, mm] => :haul(valid(Line.from_name(name)), valid(LengthMm.of(number(mm))))
     ["stop"] => :stop
     ["hold"] => :hold
+    ["relay", name] => :relay(valid(Line.from_name(name)))
+    ["relay", ..] => fail :bad_argument
     ["gangway", "in_use"] => :gangway_in_use
     ["gangway", "clear"] => :gangway_clear
     ["level", mm] => :level(valid(LevelMm.of(number(mm))))
@@ -74,6 +76,8 @@ pub fn outcome_reply(id: Int, outcome: Outcome) -> Text {
     :done => ok_reply(id)
     :refused(:gangway_in_use) => error_reply(id, "gangway_in_use")
     :refused(:limit(limit)) => error_reply(id, limit.name)
+    :refused(:not_slipping) => error_reply(id, "not_slipping")
+    :refused(:boat_busy) => error_reply(id, "boat_busy")
     :stale => error_reply(id, "stale")
     :busy => error_reply(id, "busy")
   }

@@ -20,6 +20,8 @@ test "each number is taken up to the ends of its range, and no further" {
 }
 
 expect body_of("pay port 10") == :invalid(:bad_argument)
+expect body_of("relay bow_bank") == :change(:command(:relay(:bow_bank)))
+expect body_of("relay bow_bank stern_bank") == :invalid(:bad_argument)
 expect body_of("move 1") == :invalid(:unknown_command)
 expect body_of("") == :invalid(:unknown_command)
 expect parse(" 12  stop\r\n") == Request { id: 12, body: :change(:command(:stop)) }

@@ -1,6 +1,7 @@
-// The whole simulation: the mooring, the orders that its winches follow, and the gangway's
-// interlock.
+// The whole simulation: the mooring, the orders that its winches follow, the boat, and the
+// gangway's interlock.
 import ./anchor_watch
+import ./boat { Boat }
 import ./gangway
 import ./mooring {
   Holding, Mooring, has_same_river_and_anchors, hauls_are_within_limit, hauls_overload_no_line,
@@ -26,6 +27,7 @@ pub type Command =
   | haul(Line, LengthMm)
   | stop
   | hold
+  | relay(Line)
   | gangway_in_use
   | gangway_clear
   | level(LevelMm)
@@ -33,7 +35,7 @@ pub type Command =
   | holding(Line, Holding)
   | reset
 
-pub type Refusal = gangway_in_use | limit(Limit)
+pub type Refusal = gangway_in_use | limit(Limit) | not_slipping | boat_busy
 
 // A station is an offset from the berth, so it follows the gangway as the river rises.
 pub type Orders = automatic(station: Vector) | manual(remaining: [Turn; 4])
@@ -47,8 +49,9 @@ pub type School {
   pub readonly boarding_station: Vector? = none,
   pub readonly stopped_by: [Limit?; 4] = [none; 4],
 
-  // An alarm stays on, since a line that goes slack hides how far its anchor has moved.
+  // An alarm stays on until the anchor is laid again, since slack hides how far it has moved.
   pub readonly is_slipping: [Bool; 4] = [false; 4],
+  pub readonly boat: Boat? = none,
   river_goal: River = River {},
 }
 
@@ -65,15 +68,21 @@ pub fn School.offset(self) -> Vector { @mooring.position - @berth() }
 
 pub fn School.is_gangway_in_use(self) -> Bool { @boarding_station is not none }
 
+// The line whose anchor the boat has hold of.
+fn School.held_line(self) -> Line? { (try @boat).held_line() }
+
+fn School.is_spared(self, line: Line) -> Bool { @is_slipping[Int(line)] and @held_line() != line }
+
 // Takes a command, or else says why not. The winches act on it in the steps that follow.
 pub fn School.obey(edit self, command: Command) -> Refusal? {
   claim (result is some(:gangway_in_use))
     == ((old self).is_gangway_in_use()
-      and command is :move(_, _) | :pay(_, _) | :haul(_, _) | :reset)
+      and command is :move(_, _) | :pay(_, _) | :haul(_, _) | :relay(_) | :reset)
   claim if result is not some(:gangway_in_use) {
     (result is none) == match command {
       :pay(line, length) => @mooring.winches[Int(line)].on_drum_mm - length >= 4_000
       :haul(line, length) => @mooring.winches[Int(line)].paid_out_mm - length >= 1_000
+      :relay(line) => (old self).can_relay(line)
       else => true
     }
   }
@@ -97,7 +106,7 @@ pub fn School.obey(edit self, command: Command) -> Refusal? {
     :move(along, out) => @orders = :automatic(Vector { x: to_meters(along), y: to_meters(out) })
     :pay(line, length) => return @order_turn(line, length)
     :haul(line, length) => return @order_turn(line, -length)
-    :stop => @orders = :manual([0; 4])
+    :stop => @take_over([0; 4])
     :hold => {
       @orders = :automatic(@offset())
 
@@ -106,6 +115,7 @@ pub fn School.obey(edit self, command: Command) -> Refusal? {
         @boarding_station = site.move_toward(@offset(), station, leeway)
       }
     }
+    :relay(line) => return @send_boat(line)
     :gangway_in_use => if not @is_gangway_in_use() { @boarding_station = @offset() }
     :gangway_clear => @boarding_station = none
     :level(level) => @river_goal.level = to_meters(level)
@@ -115,6 +125,10 @@ pub fn School.obey(edit self, command: Command) -> Refusal? {
   }
 
   none
+}
+
+pub spec fn School.can_relay(self, line: Line) -> Bool {
+  @is_slipping[Int(line)] and if @boat is some(boat) { boat.line == line }
 }
 
 // No command but a reset shifts the hull or turns a winch by itself. Until the gangway is clear,
@@ -127,7 +141,7 @@ pub spec fn is_safe_command(before: School, command: Command, after: School) -> 
   }
 
   match command {
-    :move(_, _) | :pay(_, _) | :haul(_, _) | :reset => identical(after, before)
+    :move(_, _) | :pay(_, _) | :haul(_, _) | :relay(_) | :reset => identical(after, before)
     :gangway_clear => is_unmoved
     :hold => is_unmoved
       and before.boarding_station is some(station)
@@ -138,7 +152,7 @@ pub spec fn is_safe_command(before: School, command: Command, after: School) -> 
 
 fn Command.repositions(self) -> Bool {
   match self {
-    :move(_, _) | :pay(_, _) | :haul(_, _) | :reset => true
+    :move(_, _) | :pay(_, _) | :haul(_, _) | :relay(_) | :reset => true
     :stop | :hold | :gangway_in_use | :gangway_clear => false
     :level(_) | :current(_, _) | :holding(_, _) => false
   }
@@ -146,9 +160,27 @@ fn Command.repositions(self) -> Bool {
 
 fn School.order_turn(edit self, line: Line, turn: Turn) -> Refusal? {
   if @mooring.winches[Int(line)].limit_on(turn) is some(limit) { return :limit(limit) }
-  var turns: [Turn; 4] = if @orders is :manual(remaining) { remaining } else { [0; 4] }
+  var turns: [Turn; 4] = if @orders is :manual(remaining) { copy remaining } else { [0; 4] }
   turns[Int(line)] = turn
+  @take_over(turns)
+  none
+}
+
+// Ends automatic tending. That calls the boat off, since nothing would tend the line that it
+// carries.
+fn School.take_over(edit self, turns: [Turn; 4]) {
   @orders = :manual(turns)
+  @boat = none
+}
+
+fn School.send_boat(edit self, line: Line) -> Refusal? {
+  if not @is_slipping[Int(line)] { return :not_slipping }
+  if @boat is some(boat) {
+    return if boat.line == line { none } else { :boat_busy }
+  }
+
+  @boat = Boat(line)
+  if @orders is :manual(_) { @orders = :automatic(@offset()) }
   none
 }
 
@@ -156,15 +188,28 @@ fn School.order_turn(edit self, line: Line, turn: Turn) -> Refusal? {
 pub fn School.step(edit self) {
   claim is_safe_step(old self, self)
 
-  @mooring = @mooring.drifted(@river_goal)
+  @mooring = @mooring.drifted(@river_goal, @held_line())
+  if @held_line() is some(line) and not @is_gangway_in_use() { @mooring = @mooring.carried(line) }
   match @orders {
     :automatic(station) => @tend(@boarding_station else station)
     :manual(remaining) => if not @is_gangway_in_use() { @turn_by_hand(remaining) }
   }
 
+  if not @is_gangway_in_use() { @row_or_let_go() }
   for line in anchor_watch.slipping_anchors(@mooring.readings()) { @is_slipping[Int(line)] = true }
 
   @elapsed += step_time
+}
+
+// Takes the boat a step toward its anchor, or frees it if it has brought that anchor back.
+fn School.row_or_let_go(edit self) {
+  boat = @boat else return
+  if boat.held_line() is some(line) and @mooring.is_as_charted(line) {
+    @is_slipping[Int(line)] = false
+    @boat = none
+  } else {
+    @boat = boat.rowed()
+  }
 }
 
 // The river and the anchors take their course, and then the winches keep to every limit.
@@ -192,7 +237,7 @@ fn School.tend(edit self, station: Vector) {
   proved require if @boarding_station is some(kept) { identical(station, kept) }
 
   goal = @berth() + station
-  plan = sparing.plan(@mooring.readings(), goal, @is_slipping)
+  plan = sparing.plan(@mooring.readings(), goal, for_each_line(line => @is_spared(line)))
 
   // The plan can't see the slack in a line whose anchor has dragged, and so may let the hull sag.
   limits = if @is_gangway_in_use() {

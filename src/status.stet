@@ -37,6 +37,7 @@ pub data Status is Json {
   hull: HullStatus,
   winches: List<WinchStatus>,
   slipping: List<Line>,
+  relaying: Line?,
 }
 
 pub fn status_of(school: School) -> Status {
@@ -65,6 +66,7 @@ pub fn status_of(school: School) -> Status {
     },
     winches: Line.all.map(line => winch_status(readings, line, school.stopped_by[Int(line)])),
     slipping: Line.all.filter(line => school.is_slipping[Int(line)]),
+    relaying: school.boat?.line,
   }
 }
 
