@@ -237,7 +237,8 @@ fn School.tend(edit self, station: Vector) {
   proved require if @boarding_station is some(kept) { identical(station, kept) }
 
   goal = @berth() + station
-  plan = sparing.plan(@mooring.readings(), goal, for_each_line(line => @is_spared(line)))
+  plan =
+    sparing.plan(@mooring.readings(), goal, for_each_line(line => @is_spared(line)), @held_line())
 
   // The plan can't see the slack in a line whose anchor has dragged, and so may let the hull sag.
   limits = if @is_gangway_in_use() {

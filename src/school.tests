@@ -640,3 +640,17 @@ test "whatever the commands, spared lines, alarms and the boat keep their rules"
     }
   }
 }
+
+test "the line that the boat carries is paid out, though another keeps the hull off its station" {
+  var school = School()
+  school.given([:current(2_000, -126), :holding(:bow_river, 0), :holding(:stern_river, 0)])
+  school.advance(90s)
+  school.given([:holding(:bow_river, 30_000), :holding(:stern_river, 30_000), :relay(:bow_river)])
+  school.advance(60s)
+  while school.boat is not none {
+    school.advance(1s)
+    expect school.mooring.tensions().all(tension => tension < 14_000)
+  }
+
+  expect school.held_back() == [:stern_river]
+}

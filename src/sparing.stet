@@ -18,8 +18,9 @@ const max_give_mm = 500
 // A winch is held back if the station can't be kept without hauling its spared line.
 pub data Plan { turns: [Turn; 4], is_held_back: [Bool; 4] }
 
-// Returns this step's turns, which bring the hull as near to `goal` as they can.
-pub fn plan(readings: Readings, goal: Vector, is_spared: [Bool; 4]) -> Plan {
+// Returns this step's turns, which bring the hull as near to `goal` as they can. The boat has hold
+// of the `held` line's anchor.
+pub fn plan(readings: Readings, goal: Vector, is_spared: [Bool; 4], held: Line?) -> Plan {
   claim every i in 0..4 {
     if is_spared[i] { result.turns[i] >= 0 }
   }
@@ -37,7 +38,11 @@ pub fn plan(readings: Readings, goal: Vector, is_spared: [Bool; 4]) -> Plan {
   turns = in_step(for_each_line(line => {
     i = Int(line)
     paid_out = readings.winches[i].paid_out_mm
-    allowed_change(at_aim[i] - paid_out, at_goal[i] - paid_out, readings.tensions[i], is_spared[i])
+    wants = at_aim[i] - paid_out
+
+    // The boat would tighten its line if that couldn't be paid out.
+    if line == held and wants > 0 { return wants }
+    allowed_change(wants, at_goal[i] - paid_out, readings.tensions[i], is_spared[i])
   }))
 
   is_under_way = turns.any(turn => turn.abs() == max_turn_per_step)
