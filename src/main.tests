@@ -402,6 +402,28 @@ test "a hold takes back older stops for a minute, whatever follows it" {
   })
 }
 
+test "a relay takes back an earlier stop, and a later stop calls the boat off for good" {
+  with_paused_server(() => {
+    give("a", ["1 holding stern_bank 1000", "2 advance 60", "4 relay stern_bank"])
+    expect ask("a", "3 stop") == "stale" and poll("relaying") == `"stern_bank"`
+    give("a", ["5 stop"])
+    expect is_boat_in() and poll("mode") == `"manual"` and poll("slipping") == `["stern_bank"]`
+    expect ask("a", "4 relay stern_bank") == "stale"
+    paid_out = winch_numbers("paid_out_mm")[2]
+    give("a", ["6 haul stern_bank 50", "7 advance 1"])
+    expect winch_numbers("paid_out_mm")[2] == paid_out - 50
+    give("a", ["8 relay stern_bank"])
+    expect poll("mode") == `"automatic"` and poll("relaying") == `"stern_bank"`
+  })
+}
+
+test "a refused relay doesn't take back a stop" {
+  with_paused_server(() => {
+    expect ask("a", "2 relay stern_bank") == "not_slipping"
+    expect ask("a", "1 stop") == "ok" and poll("mode") == `"manual"`
+  })
+}
+
 test "an old copy of gangway in_use is obeyed" {
   with_paused_server(() => {
     give("a", ["1 gangway in_use", "2 gangway clear", "1 gangway in_use"])
@@ -418,6 +440,7 @@ table Order | words: Str         | command: Command? {
   move_in   | "move 0 -900"      | :move(0, -900)
   pay       | "pay bow_bank 150" | :pay(:bow_bank, 150)
   hold      | "hold"             | :hold
+  relay     | "relay stern_bank" | :relay(:stern_bank)
   reset     | "reset"            | :reset
   stop      | "stop"             | :stop
   board     | "gangway in_use"   | :gangway_in_use
@@ -441,9 +464,19 @@ data Sent { client: Client, id: Int, order: Order, time: MonotonicTime }
 // every one that it carried out. It heeds those that arrived within the time `memory`.
 type Model {
   memory: Duration,
-  school: School = School(),
+  school: School,
   answered: List<(Sent, Text)> = [],
   carried_out: List<Sent> = [],
+}
+
+// The server and the model begin with an anchor that's named, so that a `relay` can be accepted.
+fn Model.start(memory: Duration) -> Model {
+  give("builder", ["1 holding stern_bank 0", "2 advance 2"])
+  var school = School()
+  _ = school.obey(:holding(:stern_bank, 0))
+  school.advance(2s)
+  expect poll("slipping") == `["stern_bank"]`
+  Model { memory, school }
 }
 
 fn Model.heeds(self, earlier: Sent, sent: Sent) -> Bool {
@@ -456,7 +489,11 @@ fn Model.carry_out(edit self, order: Order) -> Text {
     return "ok"
   }
 
-  if @school.obey(command) is none { "ok" } else { "gangway_in_use" }
+  match @school.obey(command) {
+    none => "ok"
+    some(:not_slipping) => "not_slipping"
+    else => "gangway_in_use"
+  }
 }
 
 // Returns the answer to a datagram whose id isn't new.
@@ -470,7 +507,7 @@ fn Model.is_spent(self, stop: Sent) -> Bool {
   @carried_out.any(
     earlier => @heeds(earlier, stop) and match earlier.order {
       :stop => earlier.id >= stop.id
-      :move_out | :move_in | :hold | :reset => earlier.id > stop.id
+      :move_out | :move_in | :hold | :relay | :reset => earlier.id > stop.id
       :advance | :pay | :board | :clear => false
     }
   )
@@ -502,7 +539,7 @@ test "however datagrams are repeated and delayed, each is carried out once and i
   events: Events,
 ) {
   with_paused_server(() => {
-    var model = Model { memory: forever }, history = List<Sent>()
+    var model = Model.start(memory: forever), history = List<Sent>()
     for event in events {
       if event is :deliver(client, order) | :delay(client, order) {
         history.push(Sent { client, id: history.size, order, time: Clock.monotonic() })
@@ -535,7 +572,7 @@ test "whatever the ids, a stop is obeyed unless it's a repeat or was taken back 
   arrivals: Arrivals,
 ) {
   with_paused_server(() => {
-    var model = Model { memory: 60s }
+    var model = Model.start(memory: 60s)
     for arrival in arrivals {
       match arrival {
         :from_helm(id, order) => model.compare(:helm, id, order)

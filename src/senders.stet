@@ -17,7 +17,7 @@ data Mark { id: Int, time: MonotonicTime }
 data Record {
   latest: Latest,
   last_stop: Mark? = none,
-  last_start: Mark? = none,  // a `move`, `hold` or `reset`, which starts automatic tending
+  last_start: Mark? = none,  // a `move`, `hold`, `relay` or `reset`, which starts automatic tending
 }
 
 pub type Senders { records: Table<net.Peer, Record> = Table(), last_sweep: MonotonicTime? = none }
@@ -114,7 +114,7 @@ pub fn Senders.mark_carried_out(edit self, attempt: Attempt) {
   mark = Mark { id: attempt.id, time: attempt.time }
   match attempt.change {
     :command(:stop) => record.last_stop = mark
-    :command(:move(_, _) | :hold | :reset) => record.last_start = mark
+    :command(:move(_, _) | :hold | :relay(_) | :reset) => record.last_start = mark
     else => {}
   }
 }

@@ -86,12 +86,12 @@ spec fn acts_at_most_once(before: Simulator, attempt: Attempt, after: Simulator)
   }
 }
 
-// A stop that's spent changes nothing, and any other brakes every winch.
+// A stop that's spent changes nothing, and any other brakes every winch and calls the boat off.
 spec fn brakes_unless_spent(before: Simulator, attempt: Attempt, after: Simulator) -> Bool {
   if attempt.change is not :command(:stop) { return true }
   if not before.senders.is_in_order(attempt.time) { return true }
   if before.senders.is_spent(attempt) { return identical(after.school, before.school) }
-  after.school.orders is :manual(turns) and turns == [0; 4]
+  after.school.orders is :manual(turns) and turns == [0; 4] and after.school.boat is none
 }
 
 // From now on, the stops that are spent are those that were before, and those that this attempt
@@ -108,7 +108,7 @@ spec fn spends_the_right_stops(before: Simulator, attempt: Attempt, after: Simul
 }
 
 // For a minute, a stop that's carried out spends its sender's stops up to its own id, and a `move`,
-// `hold` or `reset` that's accepted spends those below its id.
+// `hold`, `relay` or `reset` that's accepted spends those below its id.
 spec fn spends(before: Simulator, attempt: Attempt, stop: Attempt) -> Bool {
   if stop.sender != attempt.sender or not attempt.is_within_a_minute(stop.time) { return false }
   is_later = before.senders.is_new(attempt) and stop.id < attempt.id
@@ -116,6 +116,8 @@ spec fn spends(before: Simulator, attempt: Attempt, stop: Attempt) -> Bool {
     :command(:stop) => not before.senders.is_spent(attempt) and stop.id <= attempt.id
     :command(:hold) => is_later
     :command(:move(_, _) | :reset) => is_later and not before.school.is_gangway_in_use()
+    :command(:relay(line)) =>
+      is_later and not before.school.is_gangway_in_use() and before.school.can_relay(line)
     else => false
   }
 }
@@ -144,10 +146,17 @@ fn Simulator.apply_once(edit self, attempt: Attempt) -> Outcome {
 
 fn Simulator.apply(edit self, change: Change) -> Outcome {
   claim identical(@senders, old @senders)
-  claim if change is :command(:stop) { @school.orders is :manual(turns) and turns == [0; 4] }
+  claim if change is :command(:stop) {
+    @school.orders is :manual(turns) and turns == [0; 4] and @school.boat is none
+  }
+
   claim if change is :command(:stop | :hold) { result is :done }
   claim if change is :command(:move(_, _) | :reset) {
     (result is :done) == not (old @school).is_gangway_in_use()
+  }
+
+  claim if change is :command(:relay(line)) {
+    (result is :done) == (not (old @school).is_gangway_in_use() and (old @school).can_relay(line))
   }
 
   match change {
