@@ -233,6 +233,9 @@ pub fn Mooring.turn_winches_near(edit self, turns: [Turn; 4], goal: Vector) -> [
   claim hauls_overload_no_line(old self, self)
   claim has_same_river_and_anchors(old self, self)
   claim stays_near(old self, self, goal)
+  claim every i in 0..4 {
+    if turns[i] >= 0 { @winches[i].paid_out_mm >= (old @winches)[i].paid_out_mm }
+  }
 
   if @try_near(turns, goal) is some(limits) { return limits }
 

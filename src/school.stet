@@ -4,8 +4,8 @@ import ./anchor_watch
 import ./boat { Boat }
 import ./gangway
 import ./mooring {
-  Holding, Mooring, has_same_river_and_anchors, hauls_are_within_limit, hauls_overload_no_line,
-  leeway, stays_near,
+  Holding, Mooring, has_same_anchor, has_same_river_and_anchors, hauls_are_within_limit,
+  hauls_overload_no_line, leeway, overloads_no_line, stays_near,
 }
 import ./river { Bearing, LevelMm, River, SpeedMmPerSecond, current_of }
 import ./site { Line, Vector, for_each_line, to_meters }
@@ -131,11 +131,14 @@ pub spec fn School.can_relay(self, line: Line) -> Bool {
   @is_slipping[Int(line)] and if @boat is some(boat) { boat.line == line }
 }
 
-// No command but a reset shifts the hull or turns a winch by itself. Until the gangway is clear,
-// a reset does nothing, and only `hold` moves the station, to 5 cm short of the hull.
+// No command but a reset shifts the hull, turns a winch, moves an anchor or clears an alarm by
+// itself. Until the gangway is clear, a reset does nothing, and only `hold` moves the station, to 5
+// cm short of the hull.
 pub spec fn is_safe_command(before: School, command: Command, after: School) -> Bool {
   is_unmoved = identical(after.mooring.position, before.mooring.position)
     and after.mooring.winches == before.mooring.winches
+    and after.is_slipping == before.is_slipping
+    and every line: Line { has_same_anchor(before.mooring, after.mooring, line) }
   if not before.is_gangway_in_use() {
     return if command is :reset { identical(after, School()) } else { is_unmoved }
   }
@@ -212,22 +215,54 @@ fn School.row_or_let_go(edit self) {
   }
 }
 
-// The river and the anchors take their course, and then the winches keep to every limit.
+// The river and the anchors take their course, and then the boat and the winches keep to every
+// limit.
 spec fn is_safe_step(before: School, after: School) -> Bool {
-  drifted = before.mooring.drifted(before.river_goal)
+  drifted = before.mooring.drifted(before.river_goal, before.held_line())
+  carried = if before.held_line() is some(line) and not before.is_gangway_in_use() {
+    drifted.carried(line)
+  } else {
+    drifted
+  }
+
   identical(after.river_goal, before.river_goal)
-    and has_same_river_and_anchors(drifted, after.mooring)
+    and overloads_no_line(drifted, carried)
+    and has_same_river_and_anchors(carried, after.mooring)
     and hauls_are_within_limit(before.mooring.winches, after.mooring)
-    and hauls_overload_no_line(drifted, after.mooring)
+    and hauls_overload_no_line(carried, after.mooring)
     and keeps_interlock(before, after)
+    and hauls_no_spared_line(before, after)
+    and clears_only_relaid_anchors(before, after)
     and if before.boarding_station is some(station) {
       stays_near(drifted, after.mooring, after.berth() + station)
+        and if before.held_line() is some(line) {
+          has_same_anchor(before.mooring, after.mooring, line)
+        }
     }
 }
 
-// Time alone never frees the gangway or changes the station to keep, and orders by hand wait.
+spec fn hauls_no_spared_line(before: School, after: School) -> Bool {
+  every line: Line {
+    i = Int(line)
+    if before.orders is :automatic(_) and before.is_slipping[i] and before.held_line() != line {
+      after.mooring.winches[i].paid_out_mm >= before.mooring.winches[i].paid_out_mm
+    }
+  }
+}
+
+spec fn clears_only_relaid_anchors(before: School, after: School) -> Bool {
+  every line: Line {
+    if before.is_slipping[Int(line)] and not after.is_slipping[Int(line)] {
+      after.mooring.is_as_charted(line)
+    }
+  }
+}
+
+// Time alone never frees the gangway or changes the station to keep, and orders by hand and the
+// boat wait.
 spec fn keeps_interlock(before: School, after: School) -> Bool {
   identical(after.boarding_station, before.boarding_station)
+    and (if before.is_gangway_in_use() { after.boat == before.boat })
     and if before.is_gangway_in_use() and before.orders is :manual(_) {
       after.mooring.winches == before.mooring.winches and identical(after.orders, before.orders)
     }
