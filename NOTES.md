@@ -26,15 +26,21 @@ None.
   on the way there. A stronger cross-current can overload two lines and leave the other two slack.
 - While the chart shows any line to be slack, and none is spared, automatic tending only takes up
   slack.
-- Tending leaves a spared line little more load than the current needs of it at the station. The
-  2 kN minimum gives way on any line as far as that takes.
-- If the station can't be kept without hauling a spared line, that winch shows `stopped_by` as
-  `slipping`. The others hold the hull near its station. They don't pay out after it as it drifts,
-  or strain against each other in vain.
-- The boat takes 60 seconds to reach an anchor, and carries it straight back at 5 cm a second. It
-  waits while the gangway is in use, and whenever carrying would overload a line or add to an
-  overload. An anchor that it holds can't drag.
-- `stop`, `reset`, or an accepted `pay` or `haul` calls the boat off.
+- At the station, a spared line is left at most about 250 N more than the current alone needs of it,
+  and nothing if the current doesn't need it. The line opposite it, at the far corner, gives up its
+  2 kN. The other two keep theirs if that costs the spared line no more.
+- Those two are asked for more than 2 kN, up to 8 kN, only where that takes a fair part of the load
+  off a spared line. A hull that's off its station can pull harder on them.
+- A winch shows `slipping` once the hull is over 2 cm from its station, its spared line is over 1 cm
+  too long for that station, and nothing else will take the hull there. Like any `stopped_by`, it
+  stays after a `stop` until that winch is next turned or tended.
+- While a line is spared, no line is paid out beyond its length at the station, with two exceptions.
+  One is the line that the boat holds. The other is a spared line that's drawn tight against its
+  opposite while the hull is off its station, which gives up to 50 cm more. After that it holds the
+  hull, even if that's more than the current would need of it.
+- A spared line that's slack isn't paid out until it's taut again.
+- The boat waits for good if the station is beyond the reach of the line that it's carrying back.
+  That can follow a `hold`, or a `relay` in manual mode, far from the berth. A `move` frees it.
 - While the gangway is in use, the winches never take the hull more than 5 cm from where it's kept.
   The river or a dragging anchor can, and then the winches never take it any farther.
 - A `hold` while the gangway is in use doesn't grant another 5 cm. If the hull is within 5 cm of

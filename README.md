@@ -3,7 +3,7 @@
 A UDP server that simulates four winches holding a floating classroom beside its gangway, for
 testing monitoring software. You raise the river, swing the current or weaken an anchor. It balances
 the hull on its elastic lines, works the winches, and reports tensions, the gangway's angle and any
-anchor that appears to be slipping.
+anchor that appears to be slipping. It spares such an anchor until you send a boat to lay it again.
 
     stet build
     tmp/main --port 9000
@@ -35,7 +35,8 @@ with no id, or of more than 512 bytes, gets no reply. The bow points upstream, a
 | `hold` | Automatically keeps the hull where it is now, or within 5 cm of that while the gangway is in use. |
 | `pay WINCH MM`, `haul WINCH MM` | Turns one winch by 1 to 40000 mm, and ends automatic tending. A haul ends early at the tension limit. |
 | `stop` | Brakes all the winches, and ends automatic tending. |
-| `gangway in_use`, `gangway clear` | While it's in use, `move`, `pay`, `haul` and `reset` are refused, and orders under way wait until it's clear. Automatic tending keeps the hull where it was. |
+| `relay WINCH` | Sends the boat to lay that slipping anchor again. In manual mode it also starts automatic tending, as `hold` does. |
+| `gangway in_use`, `gangway clear` | While it's in use, `move`, `pay`, `haul`, `relay` and `reset` are refused, and the boat and orders under way wait until it's clear. Automatic tending keeps the hull where it was. |
 | `level MM` | Takes the river to 0 to 6000 mm above low water, at 10 mm a second. It starts at 2000. |
 | `current SPEED DEGREES` | Swings the current to 0 to 3000 mm/s, by 50 mm/s each second. DEGREES is -180 to 180, where 0 is downstream and 90 is out. It starts at `500 0`. |
 | `holding WINCH NEWTONS` | Sets the pull, 0 to 1000000, above which that anchor drags. It starts at 30000. |
@@ -46,9 +47,11 @@ The reply is a line of JSON, such as `{"id":1,"ok":true}` or `{"id":2,"ok":false
 
 | Error | Why |
 |-|-|
-| `unknown_command`, `bad_argument` | The words aren't one of the lines above, or a value is out of range. |
+| `unknown_command`, `bad_argument` | The words aren't one of the lines above, or a value is out of range. A `relay` without exactly one winch is `bad_argument`. |
 | `gangway_in_use` | Someone is on the gangway. |
 | `reserved_turns`, `end_of_line` | The order would leave less than 4 m on the drum, or less than 1 m paid out. |
+| `not_slipping` | The anchor to relay isn't named in `slipping`. |
+| `boat_busy` | The boat is out for another anchor. If it's out for this one, the answer is `ok` and nothing changes. |
 | `stale` | This sender has already sent a command with that id, or a higher one. |
 | `busy` | 100,000 other senders have sent commands in the last minute or two. |
 
@@ -60,7 +63,7 @@ and keep to one socket. Polls can have any id.
 `gangway in_use` is always obeyed, even late or twice. A `stop` is obeyed however late it is, unless
 in the last minute the server has carried out one of these from the same sender:
 - a `stop` with the same id or a higher one
-- a `move`, `hold` or `reset` with a higher id. One that was refused doesn't count.
+- a `move`, `hold`, `relay` or `reset` with a higher id. One that was refused doesn't count.
 
 Then the `stop` changes nothing, and is answered `ok` if it repeats that sender's latest command,
 and otherwise `stale`. A server that's `busy` obeys `stop` and `gangway in_use` but doesn't remember
@@ -73,12 +76,28 @@ them, so it obeys their copies too.
 | `river` | `level_mm`, and `current_mm_s` as `along` and `out`. |
 | `gangway` | `angle_deg` (negative if it leads down to the deck), `in_use`, and `landed` (the hull is within 1 m of its berth each way). |
 | `hull` | `measured_mm`, `expected_mm` (where it would be if no anchor had moved), and in automatic mode the ordered `station_mm`. |
-| `winches` | Each one's `name`, `tension_n`, `overloaded`, `paid_out_mm`, `on_drum_mm` and `anchor_slip_mm`. If its latest turn was blocked, `stopped_by` is `tension_limit`, `reserved_turns` or `end_of_line`. |
-| `slipping` | The anchors that appear to have dragged since the last reset. |
+| `winches` | Each one's `name`, `tension_n`, `overloaded`, `paid_out_mm`, `on_drum_mm` and `anchor_slip_mm`. If its latest turn was blocked, `stopped_by` is `tension_limit`, `reserved_turns`, `end_of_line` or `slipping`. |
+| `slipping` | The anchors that appear to have dragged since they were last laid. |
+| `relaying` | The winch whose anchor the boat is out for. It's absent while the boat is in. |
 
 An anchor's slip is how far its line, stretched by the measured tension, falls short of where the
 anchor was laid. It's named at over 5 cm if the hull is more than 2 cm from its expected position,
 and otherwise at over 20 cm. The detector sees only the instruments, so slack in a line hides slip.
+
+## Sparing an anchor, and laying it again
+A line is *spared* while its anchor is named in `slipping`, unless the boat has hold of that anchor.
+Automatic tending never hauls it in, even if it's slack, and leaves it little more load than the
+current needs of it at the station. The other lines may bear less than their usual 2 kN for that.
+If the station can't be kept without hauling it, its winch shows `stopped_by` as `slipping`, and the
+others hold the hull near the station. You can still `haul` it by hand.
+
+After `relay`, the boat takes 60 seconds to reach the anchor. It then holds it, so that it can't
+drag, and carries it straight back to where it was first laid at 5 cm a second, while the winches
+tend its line. It waits whenever carrying would overload a line or add to an overload. Once the
+anchor is back, its name leaves `slipping`. Its `holding` is unchanged, so it can drag again.
+
+`stop`, `reset`, or an accepted `pay` or `haul` calls the boat off. Except after `reset`, the anchor
+is left where it has got to, and is still named.
 
 ## The model
 The hull is 12 m by 6 m, and the gangway is 10 m long. Each line is 40 m long, has five reserved
@@ -87,8 +106,9 @@ hull doesn't turn or have momentum, lines don't sag, and the instruments have no
 cross-current can overload a line by itself, and then the winches may be unable to reach a station.
 
 In src/, `hull` and `balance` have the physics, and `mooring` and `winch` enforce the limits.
-`tending` plans the turns, `anchor_watch` looks for slip, and `school` follows commands. `protocol`,
-`status`, `senders` and `simulator` answer requests.
+`tending` plans the turns, or `sparing` and `sharing` do while a line is spared. `anchor_watch` looks
+for slip, and `school` follows commands and works the `boat`. `protocol`, `status`, `senders` and
+`simulator` answer requests.
 
 ## What's proved
 These hold for every request that the server answers, and for every step, whether it's taken in real
@@ -97,12 +117,21 @@ time or by `advance`.
 - A winch that hauls ends that step with at most 20 kN on its line. Any other line that ends a step
   over 20 kN would have borne at least as much if no winch had hauled. This is checked on every haul,
   by trying it on a copy first, and what's proved is that no step skips the check.
+- A line that's over 20 kN once the boat has carried an anchor bore at least as much just before.
+  This is checked on every step in the same way.
+- Automatic tending never shortens a line whose anchor was named when the step began, unless the
+  boat had hold of that anchor. When the boat gets hold of it is only tested.
+- Short of a `reset`, a name leaves `slipping` only in a step that ends with that anchor just where
+  it was first laid. That the boat gets it there, and that the name then leaves, are only tested.
+- While the gangway is in use, the boat gets no nearer to its anchor, and an anchor that it holds
+  stays still.
 - Tensions are only read once the hull has been settled on the lines as they are, and a poll reports
   those same tensions. That settling balances the forces, and the tensions' values, are only tested.
-- `move`, `pay`, `haul` and `reset` change nothing while the gangway is in use. `gangway in_use`
-  always takes effect, and only `gangway clear` ends it. Until then no winch turns by hand, and the
-  station to keep is where the hull was when boarding began. Only `hold` can move that station, and
-  only if the hull is over 5 cm from it. That it then follows just the excess is only tested.
+- `move`, `pay`, `haul`, `relay` and `reset` change nothing while the gangway is in use.
+  `gangway in_use` always takes effect, and only `gangway clear` ends it. Until then no winch turns
+  by hand, and the station to keep is where the hull was when boarding began. Only `hold` can move
+  that station, and only if the hull is over 5 cm from it. That it then follows just the excess is
+  only tested.
 - While the gangway is in use, a step's turns leave the hull within 5 cm of that station, or else no
   farther off than the river and the anchors have put it. This too is checked on every step, and
   what's proved is that none skips the check. That the winches then bring it back is only tested.
@@ -110,11 +139,12 @@ time or by `advance`.
   same id or a lower one changes it. That leaves out `stop` and `gangway in_use` both ways: they can
   be obeyed even if they're old, and that they make older commands stale is only tested.
 - A `stop` changes nothing in the school if, in the last minute, that sender's `stop` with the same
-  id or a higher one was carried out, or its `move`, `hold` or `reset` with a higher id was accepted.
-  Any other `stop` ends automatic tending and every winch's order. This assumes that the clock never
-  runs backward, and doesn't count a `stop` that the server was too `busy` to remember. The reply,
-  and that a winch with no order stays still, are only tested.
-- The school refuses a command only if the gangway is in use, or if it would pass an end of the line.
+  id or a higher one was carried out, or its `move`, `hold`, `relay` or `reset` with a higher id was
+  accepted. Any other `stop` ends automatic tending and every winch's order, and calls the boat off.
+  This assumes that the clock never runs backward, and doesn't count a `stop` that the server was too
+  `busy` to remember. The reply, and that a winch with no order stays still, are only tested.
+- The school refuses a command only if the gangway is in use, if it would pass an end of the line, or
+  if it's a `relay` of an anchor that isn't named or while the boat is out for another.
 
 The proofs begin with a parsed request and end before the reply is encoded. They cover the calls
 that return. Overflow and indexes are checked at run time wherever the compiler hasn't ruled them out.
@@ -124,6 +154,9 @@ that return. Overflow and indexes are checked at run time wherever the compiler 
 - The balance of forces, the gangway's berth and angle, and the sharing of strain.
 - That the winches make the turns that are safe, reach their station, and leave 2 kN on each line
   when NOTES.md says that they do. This is tried from drawn lines, stations and rivers.
+- That sparing takes the load off a line, and either keeps the station or says which winch is held
+  back. This is tried from drawn stations and rivers, with one or two lines spared.
+- The boat's times and speed, and that `pay` and `haul` call it off.
 - That an anchor is named once it has really dragged 25 cm, and never before 5 cm, in drawn rivers.
 - That each new datagram is carried out, and that a repeat gets the same answer. Drawn orders, repeats
   and delays from three senders are compared with a model, and so are ids that tie or start again.

@@ -227,7 +227,7 @@ test "a current that swings while slack is taken up shifts the hull, but the win
   expect school.mm_from(boarded_at) <= 2
 }
 
-// Unchecked, the planned turns would shift the hull by 25 cm in one case and 1.2 m in the other.
+// Unchecked, the planned turns would shift the hull by 1.7 m in the second case.
 test "slack that a dragged anchor hides doesn't let the winches shift the hull under the gangway" {
   (history, swings): (List<(Command, Duration)>, List<Command>) = each(
     (

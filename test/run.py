@@ -52,11 +52,13 @@ def takes_the_largest_requests():
         commands = ["level 6000", "current 3000 60", "move 5000 5000", "holding bow_bank 0"]
         for i, command in enumerate(commands + ["advance 60"] * 10):
             assert ask(client, f"{i} {command}")["ok"], command
+        assert ask(client, "20 relay bow_bank")["ok"] and ask(client, "21 advance 60")["ok"]
 
-        # Even with alarms on, the status fits in one Ethernet frame.
+        # Even with alarms on and the boat out, the status fits in one Ethernet frame.
         client.send(f"{2**63 - 1} status".encode())
         reply = client.recv(65535)
         assert len(reply) <= 1472 and "bow_bank" in json.loads(reply)["status"]["slipping"]
+        assert json.loads(reply)["status"]["relaying"] == "bow_bank"
 
 
 def obeys_concurrent_repeats_once():
