@@ -1,10 +1,13 @@
 # Notes
 
 ## Open questions
-None.
+- What should `length` do if it would leave less than the reserved 4 m on the drum, as
+  `length bow_bank 20000` would with 21819 mm paid out? The ticket allows any length from 10 m to
+  60 m, and keeps what's paid out, but here that would break rule 1 or rule 4. So it's refused with
+  `reserved_turns`, and nothing changes. Haul the line in first.
 
 ## Rules that must always hold
-1. A winch never pays out its last reserved turns of line.
+1. A winch never pays out its last reserved turns of line, and `length` never cuts into them.
 2. A winch never hauls its own line, or any other, beyond the tension limit.
 3. Nobody can reposition the school while the gangway is in use.
 4. The line on a drum plus the line paid out is always that line's full length.
@@ -19,6 +22,8 @@ None.
 10. Short of a `reset`, a name leaves `slipping` only when that anchor is back where it was first laid.
 11. The boat never moves an anchor while the gangway is in use, and never takes a line beyond the
     tension limit.
+12. `length` never moves the hull or changes a tension.
+13. A line's length changes only by `length` for that winch, or by `reset`.
 
 ## Other rules
 - Automatic tending brings every line to at least 2 kN (less 20 N for rounding) once the hull is at
@@ -40,7 +45,8 @@ None.
   hull, even if that's more than the current would need of it.
 - A spared line that's slack isn't paid out until it's taut again.
 - The boat waits for good if the station is beyond the reach of the line that it's carrying back.
-  That can follow a `hold`, or a `relay` in manual mode, far from the berth. A `move` frees it.
+  That can follow a `hold`, or a `relay` in manual mode, far from the berth, or a `length` that cuts
+  the line short. A `move` or a longer line frees it.
 - While the gangway is in use, the winches never take the hull more than 5 cm from where it's kept.
   The river or a dragging anchor can, and then the winches never take it any farther.
 - A `hold` while the gangway is in use doesn't grant another 5 cm. If the hull is within 5 cm of
@@ -49,6 +55,9 @@ None.
   landing. A swinging current can then carry the hull away, which shows only as `landed` being false.
 - There's one gangway and one flag, so any client's `gangway clear` ends any other's `gangway in_use`.
 - A `pay` or `haul` replaces that winch's unfinished order, and leaves the other winches' orders alone.
+- A `length` is accepted even if it leaves too little line for a `pay` under way, or for the station.
+  That winch then stops within 1 cm of its reserved turns, and shows `reserved_turns`. The rest of
+  the `pay` is dropped, but tending carries on once the line is long enough.
 - A haul is also stopped if it would add to the load on a line that's already overloaded.
 - Paying out is never stopped by the tension limit, even if it throws the load on another line.
   Testers need a way to cause that.
