@@ -76,7 +76,7 @@ them, so it obeys their copies too.
 | `river` | `level_mm`, and `current_mm_s` as `along` and `out`. |
 | `gangway` | `angle_deg` (negative if it leads down to the deck), `in_use`, and `landed` (the hull is within 1 m of its berth each way). |
 | `hull` | `measured_mm`, `expected_mm` (where it would be if no anchor had moved), and in automatic mode the ordered `station_mm`. |
-| `winches` | Each one's `name`, `tension_n`, `overloaded`, `paid_out_mm`, `on_drum_mm` and `anchor_slip_mm`. If its latest turn was blocked, `stopped_by` is `tension_limit`, `reserved_turns`, `end_of_line` or `slipping`. |
+| `winches` | Each one's `name`, `tension_n`, `overloaded`, `length_mm` (its line's full length), `paid_out_mm`, `on_drum_mm` and `anchor_slip_mm`. If its latest turn was blocked, `stopped_by` is `tension_limit`, `reserved_turns`, `end_of_line` or `slipping`. |
 | `slipping` | The anchors that appear to have dragged since they were last laid. |
 | `relaying` | The winch whose anchor the boat is out for. It's absent while the boat is in. |
 

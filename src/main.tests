@@ -101,6 +101,7 @@ test "a poll reports the school at its berth" {
       winch = winches.root().item(i)
       expect winch.at("name").text() == name and 1_980 < winch.at("tension_n").int() < 2_500
       expect winch.at("paid_out_mm").int() + winch.at("on_drum_mm").int() == 40_000
+      expect winch.at("length_mm").int() == 40_000
     }
   })
 }

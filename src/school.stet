@@ -11,15 +11,15 @@ import ./river { Bearing, LevelMm, River, SpeedMmPerSecond, current_of }
 import ./site { Line, Vector, for_each_line, to_meters }
 import ./sparing
 import ./tending
-import ./winch { Limit, Turn, Winch, line_length_mm, max_turn_per_step }
+import ./winch { Limit, Turn, Winch, max_turn_per_order, max_turn_per_step }
 
 pub const step_time = 100ms
 
-// The lines reach every such station at every level of the river.
+// Lines of 40 m reach every such station at every level of the river.
 pub type AlongMm = Int where -5_000 <= it <= 5_000
 pub type OutMm = Int where -1_000 <= it <= 5_000
 
-pub type LengthMm = Int where 1 <= it <= line_length_mm
+pub type LengthMm = Int where 1 <= it <= max_turn_per_order
 
 pub type Command =
   | move(along: AlongMm, out: OutMm)

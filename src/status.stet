@@ -23,6 +23,7 @@ pub data WinchStatus {
   name: Line,
   tension_n: Int,
   overloaded: Bool,
+  length_mm: Int,
   paid_out_mm: Int,
   on_drum_mm: Int,
   anchor_slip_mm: Int,
@@ -45,6 +46,7 @@ pub fn status_of(school: School) -> Status {
   claim result.winches.size == 4 and every i, reported in result.winches {
     reported.tension_n == school.mooring.tensions()[i]
       and reported.overloaded == (reported.tension_n > 20_000)
+      and reported.length_mm == school.mooring.winches[i].length_mm
       and reported.paid_out_mm == school.mooring.winches[i].paid_out_mm
   }
 
@@ -71,7 +73,7 @@ pub fn status_of(school: School) -> Status {
 }
 
 fn winch_status(readings: Readings, line: Line, stopped_by: Limit?) -> WinchStatus {
-  claim result.on_drum_mm + result.paid_out_mm == 40_000 and result.on_drum_mm >= 4_000
+  claim result.on_drum_mm + result.paid_out_mm == result.length_mm and result.on_drum_mm >= 4_000
 
   drum = readings.winches[Int(line)]
   tension = readings.tensions[Int(line)]
@@ -79,6 +81,7 @@ fn winch_status(readings: Readings, line: Line, stopped_by: Limit?) -> WinchStat
     name: line,
     tension_n: tension,
     overloaded: tension > tension_limit,
+    length_mm: drum.length_mm,
     paid_out_mm: drum.paid_out_mm,
     on_drum_mm: drum.on_drum_mm,
     anchor_slip_mm: to_mm(anchor_watch.slip(readings, line)),

@@ -1,9 +1,10 @@
 test "a winch pays out down to its reserved turns, and no further" {
-  var winch = Winch(30_000)
-  expect winch.turn(6_001) == :reserved_turns
-  expect winch.turn(6_000) is none
+  (length, spare) = each((40_000, 6_000), (34_001, 1), (60_000, 26_000))
+  var winch = Winch(30_000, length)
+  expect winch.turn(spare + 1) == :reserved_turns
+  expect winch.turn(spare) is none
   expect winch.turn(1) == :reserved_turns
-  expect (winch.on_drum_mm, winch.paid_out_mm) == (4_000, 36_000)
+  expect (winch.on_drum_mm, winch.paid_out_mm) == (4_000, 30_000 + spare)
 }
 
 test "a winch hauls in up to the end of its line, and no further" {
