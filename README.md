@@ -40,6 +40,7 @@ with no id, or of more than 512 bytes, gets no reply. The bow points upstream, a
 | `level MM` | Takes the river to 0 to 6000 mm above low water, at 10 mm a second. It starts at 2000. |
 | `current SPEED DEGREES` | Swings the current to 0 to 3000 mm/s, by 50 mm/s each second. DEGREES is -180 to 180, where 0 is downstream and 90 is out. It starts at `500 0`. |
 | `holding WINCH NEWTONS` | Sets the pull, 0 to 1000000, above which that anchor drags. It starts at 30000. |
+| `length WINCH MM` | Sets that line's full length, 10000 to 60000 mm, even while the gangway is in use. What's paid out stays as it is, and the drum has the rest. It starts at 40000. |
 | `advance SECONDS` | Skips ahead by 1 to 60 seconds. |
 | `reset` | Starts the simulation again. |
 
@@ -49,7 +50,7 @@ The reply is a line of JSON, such as `{"id":1,"ok":true}` or `{"id":2,"ok":false
 |-|-|
 | `unknown_command`, `bad_argument` | The words aren't one of the lines above, or a value is out of range. A `relay` without exactly one winch is `bad_argument`. |
 | `gangway_in_use` | Someone is on the gangway. |
-| `reserved_turns`, `end_of_line` | The order would leave less than 4 m on the drum, or less than 1 m paid out. |
+| `reserved_turns`, `end_of_line` | The order or the `length` would leave less than 4 m on the drum, or less than 1 m paid out. |
 | `not_slipping` | The anchor to relay isn't named in `slipping`. |
 | `boat_busy` | The boat is out for another anchor. If it's out for this one, the answer is `ok` and nothing changes. |
 | `stale` | This sender has already sent a command with that id, or a higher one. |
@@ -100,7 +101,7 @@ anchor is back, its name leaves `slipping`. Its `holding` is unchanged, so it ca
 is left where it has got to, and is still named.
 
 ## The model
-The hull is 12 m by 6 m, and the gangway is 10 m long. Each line is 40 m long, has five reserved
+The hull is 12 m by 6 m, and the gangway is 10 m long. Each line starts 40 m long, has five reserved
 turns of 0.8 m, and stretches 5% at the tension limit of 20 kN. Winches run at 10 cm a second. The
 hull doesn't turn or have momentum, lines don't sag, and the instruments have no noise. A strong
 cross-current can overload a line by itself, and then the winches may be unable to reach a station.

@@ -40,6 +40,11 @@ fn winch_numbers(field: Str) -> [Int; 4] {
   for_each_line(line => winches.root().item(Int(line)).at(field).int())
 }
 
+// A winch's `paid_out_mm` and `on_drum_mm`.
+fn paid_out_and_on_drum(line: Line) -> (Int, Int) {
+  (winch_numbers("paid_out_mm")[Int(line)], winch_numbers("on_drum_mm")[Int(line)])
+}
+
 // The winches that show `stopped_by` as `slipping`.
 fn held_back() -> List<Line> {
   winches = json.parse(poll("winches"))
@@ -259,6 +264,118 @@ test "the boat waits for the gangway, and an anchor that's laid in weak ground d
   })
 }
 
+test "length changes one line's length and what's on its drum, and nothing else" {
+  with_paused_server(() => {
+    before = send("a", "0 status")
+    expect winch_numbers("length_mm") == [40_000; 4]
+    give("a", ["1 length bow_bank 30000"])
+    expect send("a", "0 status") == before.replace(
+      `"length_mm":40000,"paid_out_mm":21819,"on_drum_mm":18181`,
+      `"length_mm":30000,"paid_out_mm":21819,"on_drum_mm":8181`,
+    )
+    expect winch_numbers("length_mm") == [30_000, 40_000, 40_000, 40_000]
+  })
+}
+
+test "a longer line can be paid out farther, and the others can't" {
+  with_paused_server(() => {
+    give("a", ["1 length bow_river 60000"])
+    expect paid_out_and_on_drum(:bow_river) == (28_514, 31_486)
+    give("a", ["2 pay bow_river 20000"])
+    skip(210)
+    expect paid_out_and_on_drum(:bow_river) == (48_514, 11_486)
+    expect ask("a", "3 pay bow_river 7487") == "reserved_turns"
+    expect ask("a", "4 pay stern_river 20000") == "reserved_turns"
+    expect ask("a", "5 haul bow_river 40001") == "bad_argument"
+    give("a", ["6 pay bow_river 7486", "7 haul bow_river 40000"])
+  })
+}
+
+test "a length with a mistake in its words changes no line" {
+  with_paused_server(() => {
+    for i, words in ["bow_bank 9999", "bow_bank 60001", "bow_bank 30.5", "mast 30000"] {
+      expect ask("a", "{i} length {words}") == "bad_argument"
+    }
+
+    expect ask("a", "4 length bow_bank") == "unknown_command"
+    expect winch_numbers("length_mm") == [40_000; 4]
+  })
+}
+
+test "a length that would cut into the reserved turns is refused, and so is its copy" {
+  with_paused_server(() => {
+    before = send("a", "0 status")
+    for i, length in [10_000, 21_819, 25_818] {
+      expect ask("a", "{i} length bow_bank {length}") == "reserved_turns"
+    }
+
+    expect send("a", "0 status") == before
+    give("b", ["1 haul bow_bank 1", "2 advance 1"])
+    expect ask("a", "2 length bow_bank 25818") == "reserved_turns"
+    give("a", ["3 length bow_bank 25818"])
+    expect paid_out_and_on_drum(:bow_bank) == (21_818, 4_000)
+    expect ask("a", "4 pay bow_bank 1") == "reserved_turns"
+  })
+}
+
+test "a longer line is tended just as one of 40 m is" {
+  (length, on_drum) = each((40_000, 10_301), (50_000, 20_301))
+  with_paused_server(() => {
+    give("a", ["1 length stern_river {length}", "2 level 6000"])
+    skip(600)
+    expect poll("mode") == `"automatic"` and is_hull_near(0)
+    expect paid_out_and_on_drum(:stern_river) == (29_699, on_drum)
+  })
+}
+
+test "a pay that's under way carries on after a length" {
+  with_paused_server(() => {
+    give("a", ["1 pay stern_bank 500", "2 advance 2", "3 length stern_bank 35000", "4 advance 10"])
+    expect poll("mode") == `"manual"` and paid_out_and_on_drum(:stern_bank) == (22_340, 12_660)
+  })
+}
+
+test "a pay that's under way ends at the reserved turns of a line that's been cut back" {
+  with_paused_server(() => {
+    give("a", ["1 pay stern_bank 5000", "2 advance 2", "3 length stern_bank 27005", "4 advance 60"])
+    expect paid_out_and_on_drum(:stern_bank) == (23_000, 4_005)
+    expect winch_field(2, "stopped_by") == `"reserved_turns"`
+    give("a", ["5 length stern_bank 40000", "6 advance 60"])
+    expect paid_out_and_on_drum(:stern_bank) == (23_000, 17_000)
+  })
+}
+
+test "a length leaves the boat and the alarms alone, heeds no gangway, and lasts until a reset" {
+  with_paused_server(() => {
+    give("a", ["1 holding stern_bank 1000", "2 advance 60", "3 relay stern_bank"])
+    give("a", ["4 gangway in_use", "5 length stern_bank 45000"])
+    expect paid_out_and_on_drum(:stern_bank) == (21_889, 23_111)
+    expect poll("slipping") == `["stern_bank"]` and poll("relaying") == `"stern_bank"`
+    give("a", ["6 gangway clear", "7 reset"])
+    expect winch_numbers("length_mm") == [40_000; 4]
+  })
+}
+
+test "an old length is stale, and a length doesn't take back a stop" {
+  with_paused_server(() => {
+    give("a", ["2 length bow_bank 30000", "3 length bow_bank 50000"])
+    expect ask("a", "2 length bow_bank 30000") == "stale"
+    expect winch_numbers("length_mm")[0] == 50_000
+    expect ask("a", "1 stop") == "ok" and poll("mode") == `"manual"`
+  })
+}
+
+test "a pay that races with a cut never takes the reserved turns" {
+  with_paused_server(() => {
+    requests = ["1 pay bow_bank 6000", "1 advance 60", "1 length bow_bank 30000"]
+    replies = simulate(only: [], () => tasks.map_index(3, i => ask("client-{i}", requests[i])))
+    skip(60)
+    (paid_out, on_drum) = paid_out_and_on_drum(:bow_bank)
+    expect on_drum >= 4_000
+    expect paid_out + on_drum == if replies[2] == "ok" { 30_000 } else { 40_000 }
+  })
+}
+
 test "a move that races with boarding never shifts the hull" {
   with_paused_server(() => {
     requests = ["1 move 0 5000", "1 gangway in_use", "1 haul bow_bank 2000"]
@@ -435,17 +552,19 @@ test "an old copy of gangway in_use is obeyed" {
 type Client = helm | door | clock
 
 // Each of these leaves a mark on the status if it's carried out at the wrong time, or twice.
-table Order | words: Str         | command: Command? {
-  advance   | "advance 1"        | none
-  move_out  | "move 0 900"       | :move(0, 900)
-  move_in   | "move 0 -900"      | :move(0, -900)
-  pay       | "pay bow_bank 150" | :pay(:bow_bank, 150)
-  hold      | "hold"             | :hold
-  relay     | "relay stern_bank" | :relay(:stern_bank)
-  reset     | "reset"            | :reset
-  stop      | "stop"             | :stop
-  board     | "gangway in_use"   | :gangway_in_use
-  clear     | "gangway clear"    | :gangway_clear
+table Order | words: Str              | command: Command? {
+  advance   | "advance 1"             | none
+  move_out  | "move 0 900"            | :move(0, 900)
+  move_in   | "move 0 -900"           | :move(0, -900)
+  pay       | "pay bow_bank 150"      | :pay(:bow_bank, 150)
+  hold      | "hold"                  | :hold
+  relay     | "relay stern_bank"      | :relay(:stern_bank)
+  lengthen  | "length bow_bank 50000" | :length(:bow_bank, 50_000)
+  cut       | "length bow_bank 25900" | :length(:bow_bank, 25_900)
+  reset     | "reset"                 | :reset
+  stop      | "stop"                  | :stop
+  board     | "gangway in_use"        | :gangway_in_use
+  clear     | "gangway clear"         | :gangway_clear
 }
 
 type PauseSeconds = Int where 1 <= it <= 59
@@ -493,6 +612,7 @@ fn Model.carry_out(edit self, order: Order) -> Text {
   match @school.obey(command) {
     none => "ok"
     some(:not_slipping) => "not_slipping"
+    some(:limit(:reserved_turns)) => "reserved_turns"
     else => "gangway_in_use"
   }
 }
@@ -509,7 +629,7 @@ fn Model.is_spent(self, stop: Sent) -> Bool {
     earlier => @heeds(earlier, stop) and match earlier.order {
       :stop => earlier.id >= stop.id
       :move_out | :move_in | :hold | :relay | :reset => earlier.id > stop.id
-      :advance | :pay | :board | :clear => false
+      :advance | :pay | :lengthen | :cut | :board | :clear => false
     }
   )
 }

@@ -3,7 +3,7 @@
 import ./hull { Rigging }
 import ./river { River }
 import ./site { Line, Vector, for_each_line }
-import ./winch { Limit, Turn, Winch }
+import ./winch { FullLengthMm, Limit, Turn, Winch }
 
 pub const tension_limit = 20_000  // newtons
 
@@ -68,6 +68,11 @@ pub fn Mooring.readings(self) -> Readings {
 
 pub fn Mooring.set_holding(edit self, line: Line, holding: Holding) {
   @holding[Int(line)] = holding
+}
+
+// The hull needn't settle again, since it feels only the line that's paid out.
+pub fn Mooring.set_length(edit self, line: Line, length_mm: FullLengthMm) -> Limit? {
+  @winches[Int(line)].set_length(length_mm)
 }
 
 // One step of all that happens by itself: the river moves toward `goal`, and anchors drag, except

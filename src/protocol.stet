@@ -6,6 +6,7 @@ import ./river { Bearing, LevelMm, SpeedMmPerSecond }
 import ./school { AlongMm, Command, LengthMm, OutMm, Refusal }
 import ./site { Line }
 import ./status { Status }
+import ./winch { FullLengthMm }
 
 pub data Request { id: Int, body: Body }
 pub type Body = ping | status | change(Change) | invalid(Mistake)
@@ -50,6 +51,7 @@ fn parse_command(words: [Str]) -> Command fails Mistake {
       :current(valid(SpeedMmPerSecond.of(number(speed))), valid(Bearing.of(number(bearing))))
     ["holding", name, newtons] =>
       :holding(valid(Line.from_name(name)), valid(Holding.of(number(newtons))))
+    ["length", name, mm] => :length(valid(Line.from_name(name)), valid(FullLengthMm.of(number(mm))))
     ["reset"] => :reset
     else => fail :unknown_command
   }

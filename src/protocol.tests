@@ -10,6 +10,7 @@ test "each number is taken up to the ends of its range, and no further" {
     ("current # 0", 0, 3_000),
     ("current 0 #", -180, 180),
     ("holding bow_river #", 0, 1_000_000),
+    ("length stern_bank #", 10_000, 60_000),
     ("advance #", 1, 60),
   )
   for n in [low, high] { expect body_of(pattern.replace("#", "{n}")) is :change(_) }

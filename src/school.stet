@@ -11,7 +11,7 @@ import ./river { Bearing, LevelMm, River, SpeedMmPerSecond, current_of }
 import ./site { Line, Vector, for_each_line, to_meters }
 import ./sparing
 import ./tending
-import ./winch { Limit, Turn, Winch, max_turn_per_order, max_turn_per_step }
+import ./winch { FullLengthMm, Limit, Turn, Winch, max_turn_per_order, max_turn_per_step }
 
 pub const step_time = 100ms
 
@@ -33,6 +33,7 @@ pub type Command =
   | level(LevelMm)
   | current(SpeedMmPerSecond, Bearing)
   | holding(Line, Holding)
+  | length(Line, FullLengthMm)
   | reset
 
 pub type Refusal = gangway_in_use | limit(Limit) | not_slipping | boat_busy
@@ -121,6 +122,9 @@ pub fn School.obey(edit self, command: Command) -> Refusal? {
     :level(level) => @river_goal.level = to_meters(level)
     :current(speed, bearing) => @river_goal.current = current_of(speed, bearing)
     :holding(line, holding) => @mooring.set_holding(line, holding)
+    :length(line, length) => if @mooring.set_length(line, length) is some(limit) {
+      return :limit(limit)
+    }
     :reset => self = School()
   }
 
@@ -157,7 +161,7 @@ fn Command.repositions(self) -> Bool {
   match self {
     :move(_, _) | :pay(_, _) | :haul(_, _) | :relay(_) | :reset => true
     :stop | :hold | :gangway_in_use | :gangway_clear => false
-    :level(_) | :current(_, _) | :holding(_, _) => false
+    :level(_) | :current(_, _) | :holding(_, _) | :length(_, _) => false
   }
 }
 

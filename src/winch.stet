@@ -54,3 +54,10 @@ pub fn Winch.turn(edit self, turn: Turn) -> Limit? {
   @paid_out_mm += turn
   none
 }
+
+// Lengthens or cuts the line at the drum's end, unless that would cut into the reserved turns.
+pub fn Winch.set_length(edit self, length_mm: FullLengthMm) -> Limit? {
+  if length_mm - @paid_out_mm < reserve_mm { return :reserved_turns }
+  self = Winch(@paid_out_mm, length_mm)
+  none
+}

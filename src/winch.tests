@@ -13,3 +13,11 @@ test "a winch hauls in up to the end of its line, and no further" {
   expect winch.turn(-1) == :end_of_line
   expect (winch.on_drum_mm, winch.paid_out_mm) == (39_000, 1_000)
 }
+
+test "a line can be cut back to its reserved turns, and no further" {
+  var winch = Winch(30_000)
+  expect winch.set_length(each(10_000, 30_000, 33_999)) == :reserved_turns
+  expect winch == Winch(30_000)
+  expect winch.set_length(34_000) is none
+  expect (winch.length_mm, winch.on_drum_mm, winch.paid_out_mm) == (34_000, 4_000, 30_000)
+}
