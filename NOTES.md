@@ -29,6 +29,9 @@
 - Automatic tending brings every line to at least 2 kN (less 20 N for rounding) once the hull is at
   its station, if the current is steady at up to 2 m/s and no anchor has dragged. Lines can bear less
   on the way there. A stronger cross-current can overload two lines and leave the other two slack.
+- Long lines can let the hull out to the edge of its anchors, or beyond, where 2 kN on every line
+  would overload some. No `move` has a station there, but a `hold` can. Tending then asks only for
+  what the current needs. Nothing holds a hull out there against a current that sets back in.
 - While the chart shows any line to be slack, and none is spared, automatic tending only takes up
   slack.
 - At the station, a spared line is left at most about 250 N more than the current alone needs of it,

@@ -1,6 +1,6 @@
 import ./river { Bearing, LevelMm, SpeedMmPerSecond, current_of }
 
-type LengthMm = Int where 15_000 <= it <= 36_000
+type LengthMm = Int where 15_000 <= it <= 56_000
 
 const berth = Vector { x: 0.0, y: 12.0 }
 const still_water = River { level: 3.5, current: Vector.zero() }

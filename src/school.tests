@@ -654,3 +654,35 @@ test "the line that the boat carries is paid out, though another keeps the hull 
 
   expect school.held_back() == [:stern_river]
 }
+
+// Pays out four long lines, so that the current takes the hull out from among its anchors. Each is
+// left a meter to spare, since tending pays a line out to ease it.
+fn school_adrift(speed: SpeedMmPerSecond, bearing: Bearing) -> School {
+  var school = School()
+  school.given([:current(speed, bearing)])
+  for line in Line.all {
+    school.given([:length(line, 60_000), :pay(line, LengthMm(55_000 - school.paid_out(line)))])
+  }
+
+  school.advance(350s)
+  expect school.mm_from(Vector.zero()) > 25_000
+  school
+}
+
+test "a hull that long lines have let out from among its anchors is brought back" {
+  (bearing, later_speed, later_bearing): (Bearing, SpeedMmPerSecond, Bearing) =
+    each((0, 500, 0), (90, 0, 0), (45, 2_000, -135), (-150, 200, 120))
+  var school = school_adrift(500, bearing)
+  school.given([:current(later_speed, later_bearing), :move(0, 0)])
+  school.advance(900s)
+  expect school.mm_from(Vector.zero()) <= 2
+  expect school.mooring.tensions().all(tension => 1_980 <= tension <= 20_000)
+}
+
+test "hold keeps a hull that hangs on two long lines where it is" {
+  var school = school_adrift(1_000, each(0, 45))
+  held_at = school.offset()
+  school.given([:hold])
+  school.advance(500s)
+  expect school.mm_from(held_at) <= 5 and school.mooring.tensions().all(tension => tension < 4_000)
+}

@@ -3,7 +3,7 @@
 import ./anchor_watch
 import ./balance
 import ./hull
-import ./mooring { Readings }
+import ./mooring { Readings, tension_limit }
 import ./river { River }
 import ./site { Line, Vector, for_each_line }
 import ./winch { Turn, max_turn_per_step }
@@ -18,29 +18,57 @@ pub const lookahead = 0.25
 const spring_stiffness = 10_000.0
 const tether_stiffness = 1.0
 
-// Returns the most even tensions (by the least sum of squares) that hold the hull at `position`.
-// Four equal springs in place of the lines would share the load in just that way, so this finds how
-// far those would give. A faint tether keeps the answer finite where no tensions can hold the hull.
-fn shared_tensions(position: Vector, river: River) -> [F64; 4] {
+// Tensions hold the hull if they leave no more than this many newtons to the tether.
+const max_imbalance = 100.0
+
+// Long lines can let the hull out from among its anchors, where all four pull the same way. Near
+// that edge, two pull almost straight against each other, and would stall at the tension limit. So
+// there the pretension is given up. If the current sets back in, no line needs any tension at all.
+fn workable_tensions(position: Vector, river: River) -> [F64; 4] {
+  if shared_tensions(position, river, pretension) is some(taut) {
+    if is_within_limit(taut) or can_be_taut(position, river.level) { return taut }
+  }
+
+  shared_tensions(position, river, 0.0) else [0.0; 4]
+}
+
+// Whether the place allows the pretension, whatever the current may add.
+fn can_be_taut(position: Vector, level: F64) -> Bool {
+  still_water = River { level, current: Vector.zero() }
+  shared_tensions(position, still_water, pretension) is some(taut) and is_within_limit(taut)
+}
+
+fn is_within_limit(tensions: [F64; 4]) -> Bool {
+  tensions.all(tension => tension <= F64(tension_limit))
+}
+
+// Returns the most even tensions (by the least sum of squares) that hold the hull at `position`,
+// each at least `least`. Four equal springs in place of the lines would share the load in just that
+// way, so this finds how far those would give. A faint tether keeps that finite where no tensions
+// can hold the hull, and then this returns none.
+fn shared_tensions(position: Vector, river: River, least: F64) -> [F64; 4]? {
   directions =
     for_each_line(line => hull.pull_direction(line, line.charted_anchor(), position, river.level))
   rest = balance.find_rest(Vector.zero(), give => {
     var force = hull.drag(river.current) - give.scale(tether_stiffness)
-    for direction in directions { force += direction.scale(spring_tension(direction, give)) }
+    for direction in directions {
+      force += direction.scale(spring_tension(direction, give, least))
+    }
 
     force
   })
 
-  for_each_line(line => spring_tension(directions[Int(line)], rest))
+  if rest.length() * tether_stiffness > max_imbalance { return none }
+  for_each_line(line => spring_tension(directions[Int(line)], rest, least))
 }
 
-fn spring_tension(direction: Vector, give: Vector) -> F64 {
-  max(pretension, -spring_stiffness * give.dot(direction))
+fn spring_tension(direction: Vector, give: Vector, least: F64) -> F64 {
+  max(least, -spring_stiffness * give.dot(direction))
 }
 
 // The millimeters of line that hold the hull at `position`, if the anchors have slipped this far.
 pub fn lengths_for(position: Vector, river: River, slips: [F64; 4] = [0.0; 4]) -> [Int; 4] {
-  lengths_under(shared_tensions(position, river), position, river, slips)
+  lengths_under(workable_tensions(position, river), position, river, slips)
 }
 
 // The millimeters of line that bear these tensions when the hull is at `position`.

@@ -1,13 +1,14 @@
 import ./gangway
 import ./mooring { Mooring }
 import ./river { Bearing, LevelMm, SpeedMmPerSecond, current_of }
+import ./school { AlongMm, OutMm }
 import ./winch { Winch }
 
 expect in_step([3, -7, 0, 10]) == [3, -7, 0, 10]
 expect in_step([200, -100, 40, 0]) == [10, -5, 2, 0]
 
 test "the bow's lines share a strong current, and the stern's stay taut" {
-  tensions = shared_tensions(gangway.berth(2.0), River { current: current_of(3_000, 0) })
+  tensions = workable_tensions(gangway.berth(2.0), River { current: current_of(3_000, 0) })
   expect 12_500.0 < tensions[0] < 14_000.0 and 12_500.0 < tensions[1] < 14_000.0
   expect tensions[2] == 2_000.0 and tensions[3] == 2_000.0
 }
@@ -24,4 +25,15 @@ test "the planned lengths hold the hull at its berth, with no line slack" (
     Mooring(water, Vector { x: 3.0, y: 8.0 }, for_each_line(line => Winch(lengths[Int(line)])))
   expect (moored.position - berth).length() < 0.002
   expect moored.tensions().all(tension => tension > 1_980)
+}
+
+test "the pretension is given up at no station, whatever the river" (
+  station: (AlongMm, OutMm),
+  level: LevelMm,
+  current: (SpeedMmPerSecond, Bearing),
+) {
+  water = River { level: site.to_meters(level), current: current_of(current.0, current.1) }
+  position = gangway.berth(water.level)
+    + Vector { x: site.to_meters(station.0), y: site.to_meters(station.1) }
+  expect workable_tensions(position, water).all(tension => tension >= 2_000.0)
 }
