@@ -41,15 +41,16 @@
   off a spared line. A hull that's off its station can pull harder on them.
 - A winch shows `slipping` once the hull is over 2 cm from its station, its spared line is over 1 cm
   too long for that station, and nothing else will take the hull there. Like any `stopped_by`, it
-  stays after a `stop` until that winch is next turned or tended.
+  stays after a `stop` until that winch is next turned or tended. While another winch is out of line,
+  it may not show for a spared line that the current doesn't need.
 - While a line is spared, no line is paid out beyond its length at the station, with two exceptions.
   One is the line that the boat holds. The other is a spared line that's drawn tight against its
   opposite while the hull is off its station, which gives up to 50 cm more. After that it holds the
   hull, even if that's more than the current would need of it.
 - A spared line that's slack isn't paid out until it's taut again.
-- The boat waits for good if the station is beyond the reach of the line that it's carrying back.
-  That can follow a `hold`, or a `relay` in manual mode, far from the berth, or a `length` that cuts
-  the line short. A `move` or a longer line frees it.
+- If the station is beyond the reach of the line that the boat is carrying back, the boat tows the
+  hull off it, or waits for good if other lines hold the hull. That can follow a `hold`, or a `relay`
+  in manual mode, far from the berth, or a `length`. A `move` or a longer line frees it.
 - While the gangway is in use, the winches never take the hull more than 5 cm from where it's kept.
   The river or a dragging anchor can, and then the winches never take it any farther.
 - A `hold` while the gangway is in use doesn't grant another 5 cm. If the hull is within 5 cm of
@@ -60,7 +61,9 @@
 - A `pay` or `haul` replaces that winch's unfinished order, and leaves the other winches' orders alone.
 - A `length` is accepted even if it leaves too little line for a `pay` under way, or for the station.
   That winch then stops within 1 cm of its reserved turns, and shows `reserved_turns`. The rest of
-  the `pay` is dropped, but tending carries on once the line is long enough.
+  the `pay` is dropped, but tending carries on once the line is long enough. Until then it keeps
+  pulling toward the station, which can put about 10 kN on the short line and its opposite, even
+  if the short one is spared.
 - A haul is also stopped if it would add to the load on a line that's already overloaded.
 - Paying out is never stopped by the tension limit, even if it throws the load on another line.
   Testers need a way to cause that.

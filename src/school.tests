@@ -686,3 +686,56 @@ test "hold keeps a hull that hangs on two long lines where it is" {
   school.advance(500s)
   expect school.mm_from(held_at) <= 5 and school.mooring.tensions().all(tension => tension < 4_000)
 }
+
+// Cuts the line back so that no more of it can be paid out.
+fn School.cut_short(edit self, line: Line) {
+  @given([:length(line, FullLengthMm(@paid_out(line) + 4_000))])
+}
+
+test "tending stops at a short line's reserved turns, and carries on once it's longer" {
+  var school = School()
+  short = each(Line.bow_river, :stern_river)
+  school.cut_short(short)
+  school.given([:level(6_000)])
+  school.advance(450s)
+  expect school.mooring.winches[Int(short)].on_drum_mm == 4_000
+  expect school.stopped_by[Int(short)] == :reserved_turns and school.is_slipping == [false; 4]
+  expect school.mm_from(Vector.zero()) < 900
+  expect school.mooring.tensions().all(tension => tension < 9_000)
+  school.given([:length(short, 40_000)])
+  school.advance(30s)
+  expect school.mm_from(Vector.zero()) <= 2 and school.stopped_by == [none; 4]
+}
+
+test "a spared line gives way to an opposite that's too short for the station" {
+  var school = school_sparing([:bow_bank])
+  school.given([:level(6_000)])
+  var sound = copy school
+  sound.advance(450s)
+  school.cut_short(:stern_river)
+  school.advance(450s)
+  expect school.stopped_by[3] == :reserved_turns
+  expect school.paid_out(:bow_bank) > sound.paid_out(:bow_bank) + 100
+  expect school.mooring.tensions()[0] < 6_000
+}
+
+test "the boat tows the hull by a line that's too short, or waits if a spared one holds it back" {
+  var school = School()
+  dragged: List<Line> = each([:bow_bank], [:bow_bank, :stern_river])
+  for line in dragged { school.given([:holding(line, 1_000), :haul(line, 4_000)]) }
+
+  school.advance(50s)
+  for line in dragged { school.given([:holding(line, 30_000)]) }
+
+  school.given([:move(0, 0), :relay(:bow_bank)])
+  school.cut_short(:bow_bank)
+  for _ in 0..2_000 {
+    school.step()
+    expect school.mooring.tensions().all(tension => tension <= 20_000)
+  }
+
+  expect school.stopped_by[0] == :reserved_turns and (school.boat is none) == (dragged.size == 1)
+  school.given([:length(:bow_bank, 40_000)])
+  school.advance(120s)
+  expect school.boat is none and not school.is_slipping[0] and school.stopped_by[0] is none
+}

@@ -56,12 +56,19 @@ pub fn plan(readings: Readings, goal: Vector, is_spared: [Bool; 4], held: Line?)
     // nothing else will. That shows once the other winches have slowed down.
     is_needed = loads_at_goal[i] >= 1.0 or not is_under_way
     plan.is_held_back[i] = excess > max_turn_per_step and is_needed
-    if not is_under_way and excess < max_give_mm and is_pulled_against(readings, line) {
+    if has_stalled(readings, turns) and excess < max_give_mm and is_pulled_against(readings, line) {
       plan.turns[i] = max(turns[i], give_per_step_mm)
     }
   }
 
   plan
+}
+
+// Whether every winch has slowed down, or else run out of line.
+fn has_stalled(readings: Readings, turns: [Turn; 4]) -> Bool {
+  every i, turn in turns {
+    turn.abs() < max_turn_per_step or readings.winches[i].limit_on(turn) is not none
+  }
 }
 
 fn is_pulled_against(readings: Readings, line: Line) -> Bool {
