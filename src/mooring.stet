@@ -72,6 +72,8 @@ pub fn Mooring.set_holding(edit self, line: Line, holding: Holding) {
 
 // The hull needn't settle again, since it feels only the line that's paid out.
 pub fn Mooring.set_length(edit self, line: Line, length_mm: FullLengthMm) -> Limit? {
+  claim has_same_tensions(old self, self)
+
   @winches[Int(line)].set_length(length_mm)
 }
 
@@ -157,7 +159,16 @@ pub fn Mooring.turn_winches(edit self, turns: [Turn; 4]) -> [Limit?; 4] {
 }
 
 spec fn has_turned(before: Winch, after: Winch, turn: Int, limit: Limit?) -> Bool {
-  after.paid_out_mm == before.paid_out_mm + if limit is none { turn } else { 0 }
+  after.length_mm == before.length_mm
+    and after.paid_out_mm == before.paid_out_mm + if limit is none { turn } else { 0 }
+}
+
+pub spec fn has_same_tensions(before: Mooring, after: Mooring) -> Bool {
+  if before.tensions() returns tensions { after.tensions() == tensions }
+}
+
+pub spec fn has_same_lengths(before: Mooring, after: Mooring) -> Bool {
+  every i in 0..4 { after.winches[i].length_mm == before.winches[i].length_mm }
 }
 
 pub spec fn has_same_river_and_anchors(before: Mooring, after: Mooring) -> Bool {
@@ -237,6 +248,7 @@ pub fn Mooring.turn_winches_near(edit self, turns: [Turn; 4], goal: Vector) -> [
   claim hauls_are_within_limit(old @winches, self)
   claim hauls_overload_no_line(old self, self)
   claim has_same_river_and_anchors(old self, self)
+  claim has_same_lengths(old self, self)
   claim stays_near(old self, self, goal)
   claim every i in 0..4 {
     if turns[i] >= 0 { @winches[i].paid_out_mm >= (old @winches)[i].paid_out_mm }

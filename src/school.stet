@@ -4,8 +4,9 @@ import ./anchor_watch
 import ./boat { Boat }
 import ./gangway
 import ./mooring {
-  Holding, Mooring, has_same_anchor, has_same_river_and_anchors, hauls_are_within_limit,
-  hauls_overload_no_line, leeway, overloads_no_line, stays_near,
+  Holding, Mooring, has_same_anchor, has_same_lengths, has_same_river_and_anchors,
+  has_same_tensions, hauls_are_within_limit, hauls_overload_no_line, leeway, overloads_no_line,
+  stays_near,
 }
 import ./river { Bearing, LevelMm, River, SpeedMmPerSecond, current_of }
 import ./site { Line, Vector, for_each_line, to_meters }
@@ -57,6 +58,8 @@ pub type School {
 }
 
 pub fn School.new() -> School {
+  claim every winch in result.mooring.winches { winch.length_mm == 40_000 }
+
   water = River {}
   berth = gangway.berth(water.level)
   lengths = tending.lengths_for(berth, water)
@@ -84,6 +87,7 @@ pub fn School.obey(edit self, command: Command) -> Refusal? {
       :pay(line, length) => @mooring.winches[Int(line)].on_drum_mm - length >= 4_000
       :haul(line, length) => @mooring.winches[Int(line)].paid_out_mm - length >= 1_000
       :relay(line) => (old self).can_relay(line)
+      :length(line, length) => length - @mooring.winches[Int(line)].paid_out_mm >= 4_000
       else => true
     }
   }
@@ -98,6 +102,10 @@ pub fn School.obey(edit self, command: Command) -> Refusal? {
     if (station - (old self).offset()).length() <= 0.05 {
       identical(@boarding_station, some(station))
     }
+  }
+
+  claim if command is :length(line, length) and result is none {
+    @mooring.winches[Int(line)].length_mm == length
   }
 
   claim is_safe_command(old self, command, self)
@@ -140,7 +148,7 @@ pub spec fn School.can_relay(self, line: Line) -> Bool {
 // cm short of the hull.
 pub spec fn is_safe_command(before: School, command: Command, after: School) -> Bool {
   is_unmoved = identical(after.mooring.position, before.mooring.position)
-    and after.mooring.winches == before.mooring.winches
+    and keeps_winches(before, command, after)
     and after.is_slipping == before.is_slipping
     and every line: Line { has_same_anchor(before.mooring, after.mooring, line) }
   if not before.is_gangway_in_use() {
@@ -155,6 +163,19 @@ pub spec fn is_safe_command(before: School, command: Command, after: School) -> 
       and identical(after.boarding_station, some(site.move_toward(after.offset(), station, 0.05)))
     else => is_unmoved and identical(after.boarding_station, before.boarding_station)
   }
+}
+
+// Only `length` touches a winch at once. It changes that line's length, and so what's on its drum,
+// but no tension, order or alarm, and not the boat.
+spec fn keeps_winches(before: School, command: Command, after: School) -> Bool {
+  (was, now) = (before.mooring.winches, after.mooring.winches)
+  :length(named, _) = command else return now == was
+  identical(after, School { ..before, mooring: after.mooring })
+    and has_same_river_and_anchors(before.mooring, after.mooring)
+    and has_same_tensions(before.mooring, after.mooring)
+    and every i in 0..4 {
+      if i == Int(named) { now[i].paid_out_mm == was[i].paid_out_mm } else { now[i] == was[i] }
+    }
 }
 
 fn Command.repositions(self) -> Bool {
@@ -232,6 +253,7 @@ spec fn is_safe_step(before: School, after: School) -> Bool {
   identical(after.river_goal, before.river_goal)
     and overloads_no_line(drifted, carried)
     and has_same_river_and_anchors(carried, after.mooring)
+    and has_same_lengths(before.mooring, after.mooring)
     and hauls_are_within_limit(before.mooring.winches, after.mooring)
     and hauls_overload_no_line(carried, after.mooring)
     and keeps_interlock(before, after)
@@ -309,6 +331,7 @@ fn School.turn_by_hand(edit self, remaining: [Turn; 4]) {
 pub fn School.advance(edit self, time: Duration) {
   claim is_safe_run(old self, self, time.ms() / 100)
   claim keeps_interlock(old self, self)
+  claim has_same_lengths(old @mooring, @mooring)
 
   for done in 0..time.ms() / step_time.ms() {
     invariant is_safe_run(old self, self, done)
