@@ -1,6 +1,7 @@
 #!/usr/bin/env python3
 """Tries the built server with real sockets, a real clock and its largest inputs."""
 import contextlib
+import itertools
 import json
 import os
 import socket
@@ -61,6 +62,24 @@ def takes_the_largest_requests():
         assert json.loads(reply)["status"]["relaying"] == "bow_bank"
 
 
+def tends_the_longest_lines():
+    with server("--paused"), connect() as client:
+        ids = itertools.count(1)
+
+        def give(*commands):
+            for command in commands:
+                assert ask(client, f"{next(ids)} {command}")["ok"], command
+            return ask(client, "0 status")["status"]
+
+        for winch in give()["winches"]:
+            name, paid_out = winch["name"], winch["paid_out_mm"]
+            give(f"length {name} 60000", f"pay {name} {56000 - paid_out}")
+        adrift = give(*["advance 60"] * 6)
+        assert [winch["on_drum_mm"] for winch in adrift["winches"]] == [4000] * 4
+        back = give("move 0 0", *["advance 60"] * 15)
+        assert back["hull"]["measured_mm"] == {"along": 0, "out": 0} and back["slipping"] == []
+
+
 def obeys_concurrent_repeats_once():
     with server("--paused"), contextlib.ExitStack() as stack:
         clients = [stack.enter_context(connect()) for _ in range(40)]
@@ -92,5 +111,6 @@ def still_halts_when_full_of_senders():
 
 keeps_real_time()
 takes_the_largest_requests()
+tends_the_longest_lines()
 obeys_concurrent_repeats_once()
 still_halts_when_full_of_senders()
