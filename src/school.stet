@@ -169,12 +169,15 @@ pub spec fn is_safe_command(before: School, command: Command, after: School) -> 
 // but no tension, order or alarm, and not the boat.
 spec fn keeps_winches(before: School, command: Command, after: School) -> Bool {
   (was, now) = (before.mooring.winches, after.mooring.winches)
-  :length(named, _) = command else return now == was
+  :length(named, asked) = command else return now == was
   identical(after, School { ..before, mooring: after.mooring })
     and has_same_river_and_anchors(before.mooring, after.mooring)
     and has_same_tensions(before.mooring, after.mooring)
     and every i in 0..4 {
-      if i == Int(named) { now[i].paid_out_mm == was[i].paid_out_mm } else { now[i] == was[i] }
+      now[i] == was[i]
+        or (i == Int(named)
+          and now[i].length_mm == asked
+          and now[i].paid_out_mm == was[i].paid_out_mm)
     }
 }
 
