@@ -105,6 +105,7 @@ The hull is 12 m by 6 m, and the gangway is 10 m long. Each line starts 40 m lon
 turns of 0.8 m, and stretches 5% at the tension limit of 20 kN. Winches run at 10 cm a second. The
 hull doesn't turn or have momentum, lines don't sag, and the instruments have no noise. A strong
 cross-current can overload a line by itself, and then the winches may be unable to reach a station.
+Nor can they if a line is too short for it, and that winch then shows `reserved_turns`.
 
 In src/, `hull` and `balance` have the physics, and `mooring` and `winch` enforce the limits.
 `tending` plans the turns, or `sparing` and `sharing` do while a line is spared. `anchor_watch` looks
@@ -114,7 +115,11 @@ for slip, and `school` follows commands and works the `boat`. `protocol`, `statu
 ## What's proved
 These hold for every request that the server answers, and for every step, whether it's taken in real
 time or by `advance`.
-- The line on a drum plus the line paid out is always 40 m, and at least 4 m stays on the drum.
+- The line on a drum plus the line paid out is always that line's `length_mm`, and at least 4 m stays
+  on the drum.
+- A line's length changes only by `length` for that winch, which sets it to what was asked, or by
+  `reset`, which makes it 40 m. `length` leaves the hull, the tensions, what's paid out, the orders,
+  the boat and the alarms as they are.
 - A winch that hauls ends that step with at most 20 kN on its line. Any other line that ends a step
   over 20 kN would have borne at least as much if no winch had hauled. This is checked on every haul,
   by trying it on a copy first, and what's proved is that no step skips the check.
@@ -144,8 +149,9 @@ time or by `advance`.
   accepted. Any other `stop` ends automatic tending and every winch's order, and calls the boat off.
   This assumes that the clock never runs backward, and doesn't count a `stop` that the server was too
   `busy` to remember. The reply, and that a winch with no order stays still, are only tested.
-- The school refuses a command only if the gangway is in use, if it would pass an end of the line, or
-  if it's a `relay` of an anchor that isn't named or while the boat is out for another.
+- The school refuses a command only if the gangway is in use, if it would pass an end of the line or
+  cut into its reserved turns, or if it's a `relay` of an anchor that isn't named or while the boat
+  is out for another. `length` is never refused for the gangway.
 
 The proofs begin with a parsed request and end before the reply is encoded. They cover the calls
 that return. Overflow and indexes are checked at run time wherever the compiler hasn't ruled them out.
@@ -157,6 +163,8 @@ that return. Overflow and indexes are checked at run time wherever the compiler 
   when NOTES.md says that they do. This is tried from drawn lines, stations and rivers.
 - That sparing takes the load off a line, and either keeps the station or says which winch is held
   back. This is tried from drawn stations and rivers, with one or two lines spared.
+- What tending and the boat do with a line that's too short, and that a hull which long lines have let
+  out from among its anchors is held there or brought back. These are tried in chosen cases.
 - The boat's times and speed, and that `pay` and `haul` call it off.
 - That an anchor is named once it has really dragged 25 cm, and never before 5 cm, in drawn rivers.
 - That each new datagram is carried out, and that a repeat gets the same answer. Drawn orders, repeats
