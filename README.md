@@ -114,47 +114,59 @@ for slip, and `school` follows commands and works the `boat`. `protocol`, `statu
 
 ## What's proved
 These hold for every request that the server answers, and for every step, whether it's taken in real
-time or by `advance`.
+time or by `advance`. A rule marked *checked* holds because the server tries each turn or carry on a
+copy first, and drops it if it's unsafe. What's proved is that no step skips that check.
+
+Lines and tensions:
 - The line on a drum plus the line paid out is always that line's `length_mm`, and at least 4 m stays
   on the drum.
-- A line's length changes only by `length` for that winch, which sets it to what was asked, or by
-  `reset`, which makes it 40 m. `length` leaves the hull, the tensions, what's paid out, the orders,
-  the boat and the alarms as they are.
-- A winch that hauls ends that step with at most 20 kN on its line. Any other line that ends a step
-  over 20 kN would have borne at least as much if no winch had hauled. This is checked on every haul,
-  by trying it on a copy first, and what's proved is that no step skips the check.
-- A line that's over 20 kN once the boat has carried an anchor bore at least as much just before.
-  This is checked on every step in the same way.
-- Automatic tending never shortens a line whose anchor was named when the step began, unless the
-  boat had hold of that anchor. When the boat gets hold of it is only tested.
-- Short of a `reset`, a name leaves `slipping` only in a step that ends with that anchor just where
-  it was first laid. That the boat gets it there, and that the name then leaves, are only tested.
-- While the gangway is in use, the boat gets no nearer to its anchor, and an anchor that it holds
-  stays still.
+- A line's length changes only to what a `length` for that winch asks for, or to 40 m by `reset`.
+  `length` leaves the hull, the tensions, what's paid out, the orders, the boat and the alarms as
+  they are.
+- A winch that hauls ends that step with at most 20 kN on its line. Hauling never takes another line
+  over 20 kN, or adds to the load on one that's over already (*checked*). The river, or paying out,
+  can still overload a line.
 - Tensions are only read once the hull has been settled on the lines as they are, and a poll reports
   those same tensions. That settling balances the forces, and the tensions' values, are only tested.
-- `move`, `pay`, `haul`, `relay` and `reset` change nothing while the gangway is in use.
-  `gangway in_use` always takes effect, and only `gangway clear` ends it. Until then no winch turns
-  by hand, and the station to keep is where the hull was when boarding began. Only `hold` can move
-  that station, and only if the hull is over 5 cm from it. That it then follows just the excess is
-  only tested.
-- While the gangway is in use, a step's turns leave the hull within 5 cm of that station, or else no
-  farther off than the river and the anchors have put it. This too is checked on every step, and
-  what's proved is that none skips the check. That the winches then bring it back is only tested.
-- For a minute after a command or an `advance` changes the school, none from that sender with the
-  same id or a lower one changes it. That leaves out `stop` and `gangway in_use` both ways: they can
-  be obeyed even if they're old, and that they make older commands stale is only tested.
-- A `stop` changes nothing in the school if, in the last minute, that sender's `stop` with the same
-  id or a higher one was carried out, or its `move`, `hold`, `relay` or `reset` with a higher id was
-  accepted. Any other `stop` ends automatic tending and every winch's order, and calls the boat off.
-  This assumes that the clock never runs backward, and doesn't count a `stop` that the server was too
-  `busy` to remember. The reply, and that a winch with no order stays still, are only tested.
-- The school refuses a command only if the gangway is in use, if it would pass an end of the line or
-  cut into its reserved turns, or if it's a `relay` of an anchor that isn't named or while the boat
-  is out for another. `length` is never refused for the gangway.
 
-The proofs begin with a parsed request and end before the reply is encoded. They cover the calls
-that return. Overflow and indexes are checked at run time wherever the compiler hasn't ruled them out.
+Slipping anchors and the boat:
+- Once an anchor is named in `slipping`, automatic tending never shortens its line, unless the boat
+  has hold of that anchor. When an anchor is named, and when the boat gets hold of it, are only tested.
+- Carrying an anchor never takes a line over 20 kN, or adds to the load on one that's over already
+  (*checked*).
+- Short of a `reset`, a name leaves `slipping` only when that anchor is just where it was first laid.
+  That the boat gets it there, and that the name then leaves, are only tested.
+
+The gangway:
+- `gangway in_use` always takes effect, and only `gangway clear` ends it.
+- While it's in use, `move`, `pay`, `haul`, `relay` and `reset` change nothing, and no winch turns by
+  hand. As time passes the boat gets no nearer to its anchor, and an anchor that it holds stays still.
+- While it's in use, the station to keep is where the hull was when boarding began. Only `hold` can
+  move that station, and only if the hull is over 5 cm from it. How far it then moves is only tested.
+- While it's in use, the winches leave the hull within 5 cm of that station, or else no farther off
+  than the river and the anchors have put it (*checked*). That they bring it back is only tested.
+
+Commands:
+- Once a command or an `advance` has changed the school, none from that sender with the same id or a
+  lower one changes it for a minute. The exceptions are `stop` and `gangway in_use`. They can be obeyed
+  even if they're old, and it's only tested that they make older commands `stale`.
+- A `stop` changes nothing in the school in the two cases listed under [Requests](#requests). Any other
+  `stop` ends automatic tending and every winch's order, and calls the boat off. This assumes that the
+  clock never runs backward, and doesn't count a `stop` that the server was too `busy` to remember.
+  That a winch with no order stays still is only tested.
+- Apart from `stale` and `busy`, a valid command is refused only for these reasons:
+  - It's a `move`, `pay`, `haul`, `relay` or `reset`, and the gangway is in use.
+  - It would leave less than 4 m on the drum, or less than 1 m paid out.
+  - It's a `relay` of an anchor that isn't named, or while the boat is out for another.
+
+The proofs have these limits:
+- They don't say that the hull ever reaches its station.
+- They begin with a parsed request. That each new command is passed on to the school, and that the
+  reply says what happened, are only tested.
+- In a status, they cover the tensions, `overloaded`, the lengths of line and `in_use`. That the other
+  fields are reported rightly, including `slipping`, `relaying` and `mode`, is only tested.
+- They cover the calls that return. Overflow and indexes are checked at run time wherever the compiler
+  hasn't ruled them out.
 
 ## What's only tested
 - The wire format, the sockets and the keeping of time.
