@@ -66,3 +66,48 @@ NOTES.md allows each of these, but they could hurt.
 Also seen, but not called a bug: if an anchor has dragged *away* from the berth, which long lines
 allow, the hull comes back slowly, with no `stopped_by` to say why. One return took 22 minutes to
 reach the landing, against 8 with a sound anchor.
+
+## 2027-01-09, at cfb1498
+
+### What was tried
+This review looked where the one above didn't: at 40 m lines, the boat, and the real clock. No random
+run used `length`. The cases are written as above, and all of it was on the built server.
+- About 18,000 random runs: `relay` after short and long drags, anchors reeled in by hand, storms,
+  almost still water, and boarding with a spared line or the boat out. A spared line's load was
+  compared with what the current needs, worked out separately. Nothing panicked, and but for the bug
+  below, these found nothing wrong.
+- Without `--paused`: floods of polls, junk and oversized datagrams, an empty datagram, clients that
+  vanish, a stalled process, a port in use, and `stop` or SIGTERM behind 100 `advance`s. The clock kept
+  time through the floods. The `stop` waited 4 seconds for its turn.
+- Ids that start again on either side of the server's minute.
+
+### Bugs
+1. **After a flood has dragged both bank anchors, `relay` can stall for good, in a gentle current.**
+   - Input: `holding bow_bank 5000`, `holding stern_bank 5000`, `current 3000 90`, wait 600,
+     `current 500 0`, wait 60, `holding bow_bank 30000`, `holding stern_bank 30000`, wait 300,
+     `relay bow_bank`, wait 4200.
+   - Right: the anchor is laid again and leaves `slipping`, as it does if the flood lasts 300 seconds.
+     README.md says that the boat carries it back "while the winches tend its line". NOTES.md lets the
+     boat wait for good only if the station is beyond that line's reach, but the station is the berth.
+   - Seen: tending hauls `bow_bank` in from 21629 mm to 1518 mm, until it bears 19949 N and shows
+     `tension_limit`. It's never paid out, so the boat waits. `relaying` stays `bow_bank`, the hull stays
+     at (-6458, 9108), and nothing changes in the last hour.
+   - `move 0 0`, `length bow_bank 60000` and `current 0 0` don't free it. `hold` does, and so does
+     `move 5000 5000`.
+   - 15 of 790 random floods that were followed by `relay` ended so. Each had two or more weak anchors,
+     and the stuck one was a bank anchor, with over 20 m of `anchor_slip_mm`.
+
+### Known gaps, for the owner to decide
+README.md or NOTES.md allows each of these, but they could hurt.
+- **Should a client that restarts on the same port be able to stop the winches?** After
+  `100 move 0 3000`, `1 stop` is `stale` for a minute, and the move goes on.
+- **Should an older `gangway clear` undo a newer `gangway in_use` from such a client?** Send
+  `100 level 2000`, and 50 real seconds later `1 gangway clear` (`stale`) and `2 gangway in_use` (`ok`).
+  A copy of `1 gangway clear`, 11 seconds after that, is `ok` and frees the gangway. README.md says that
+  `gangway in_use` makes older commands `stale`, but that fails if its own id was old.
+- **Should an old copy of `gangway in_use` still count once its sender has cleared it?** After
+  `1 gangway in_use`, `2 gangway clear` and `3 move 0 3000`, a copy of the first halts the move until
+  someone sends `gangway clear` again. The owner had the same thing changed for `stop`.
+- **Should `move` be accepted if a spared line would then keep the hull from coming back?** After
+  `holding bow_bank 1000`, wait 60, `holding bow_bank 30000`, `move 5000 5000`, wait 300, `move 0 0`,
+  wait 900, the hull is 1.8 m from its berth and off the landing. The anchor had slipped only 66 mm.
