@@ -549,6 +549,32 @@ test "an old copy of gangway in_use is obeyed" {
   })
 }
 
+fn is_gangway_in_use() -> Bool { poll("gangway").ends_with(`"in_use":true}`) }
+
+test "a late clear doesn't free the gangway, though its sender's ids have started again" {
+  with_paused_server(() => {
+    give("a", ["100 level 2000"])
+    wait(50s)
+    expect ask("a", "1 gangway clear") == "stale" and ask("a", "2 gangway in_use") == "ok"
+    wait(11s)
+    expect ask("a", "1 gangway clear") == "stale" and is_gangway_in_use()
+    expect ask("a", "3 move 0 3000") == "gangway_in_use"
+    expect ask("a", "4 gangway clear") == "ok" and not is_gangway_in_use()
+  })
+}
+
+test "a clear is stale up to its sender's highest in_use, but another sender's isn't" {
+  with_paused_server(() => {
+    give("a", ["100 level 2000"])
+    wait(50s)
+    give("a", ["9 gangway in_use", "3 gangway in_use"])
+    wait(11s)
+    expect ask("a", "5 gangway clear") == "stale" and ask("a", "9 gangway clear") == "stale"
+    expect is_gangway_in_use()
+    expect ask("b", "1 gangway clear") == "ok" and not is_gangway_in_use()
+  })
+}
+
 type Client = helm | door | clock
 
 // Each of these leaves a mark on the status if it's carried out at the wrong time, or twice.
