@@ -660,11 +660,25 @@ fn Model.is_spent(self, stop: Sent) -> Bool {
   )
 }
 
+// Goes back through the sender's `gangway in_use`s for as long as each came within `memory` of the
+// next, or of this clear.
+fn Model.is_overruled(self, clear: Sent) -> Bool {
+  var next = clear
+  for _, earlier in reverse @carried_out {
+    if earlier.order != :board or not @heeds(earlier, next) { continue }
+    if earlier.id >= clear.id { return true }
+    next = earlier
+  }
+
+  false
+}
+
 fn Model.receive(edit self, sent: Sent) -> Text {
   old_answer = @answer_if_old(sent)
   is_obeyed = match sent.order {
     :stop => not @is_spent(sent)
     :board => true
+    :clear => old_answer is none and not @is_overruled(sent)
     else => old_answer is none
   }
 
@@ -724,6 +738,33 @@ test "whatever the ids, a stop is obeyed unless it's a repeat or was taken back 
       match arrival {
         :from_helm(id, order) => model.compare(:helm, id, order)
         :stop_from(client, id) => model.compare(client, id, :stop)
+        :pause(seconds) => wait(Duration.from_seconds(seconds))
+      }
+    }
+  })
+}
+
+type DoorEvent = board(SmallId) | clear(SmallId) | other(SmallId) | pause(PauseSeconds)
+
+test "whatever the ids, no clear undoes its sender's newer in_use within the minute" (
+  events: [DoorEvent; 40],
+) {
+  with_paused_server(() => {
+    var model = Model.start(memory: 60s), boardings = List<(Int, MonotonicTime)>()
+    for event in events {
+      match event {
+        :board(id) => {
+          model.compare(:door, id, :board)
+          boardings.push((id, Clock.monotonic()))
+        }
+        :clear(id) => {
+          is_older =
+            boardings.any(((newer, time)) => newer >= id and Clock.monotonic() - time < 60s)
+          was_in_use = is_gangway_in_use()
+          model.compare(:door, id, :clear)
+          if is_older { expect is_gangway_in_use() == was_in_use }
+        }
+        :other(id) => model.compare(:door, id, :hold)
         :pause(seconds) => wait(Duration.from_seconds(seconds))
       }
     }
