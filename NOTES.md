@@ -1,6 +1,11 @@
 # Notes
 
 ## Open questions
+- Should each `gangway in_use` have a minute of its own? The ticket says that older clears are `stale`
+  for a minute after one, and also that this ends a minute after the sender's last. So a later
+  `gangway in_use` keeps an earlier, higher id in force, which is the safer reading: after ids 9 and,
+  50 seconds later, 3, `5 gangway clear` is `stale` until second 110. A client that starts its ids
+  again and boards at least once a minute must clear with a higher id, or from another socket.
 - What should `length` do if it would leave less than the reserved 4 m on the drum, as
   `length bow_bank 20000` would with 21819 mm paid out? The ticket allows any length from 10 m to
   60 m, and keeps what's paid out, but here that would break rule 1 or rule 4. So it's refused with
@@ -24,6 +29,8 @@
     tension limit.
 12. `length` never moves the hull or changes a tension.
 13. A line's length changes only by `length` for that winch, or by `reset`.
+14. Within the minute, a sender's older `gangway clear` never undoes its `gangway in_use`. A `busy`
+    server is let off for the senders that it can't remember.
 
 ## Other rules
 - Automatic tending brings every line to at least 2 kN (less 20 N for rounding) once the hull is at

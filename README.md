@@ -67,8 +67,14 @@ in the last minute the server has carried out one of these from the same sender:
 - a `move`, `hold`, `relay` or `reset` with a higher id. One that was refused doesn't count.
 
 Then the `stop` changes nothing, and is answered `ok` if it repeats that sender's latest command,
-and otherwise `stale`. A server that's `busy` obeys `stop` and `gangway in_use` but doesn't remember
-them, so it obeys their copies too.
+and otherwise `stale`.
+
+Once a sender's `gangway in_use` is obeyed, its `gangway clear` with the same id or a lower one changes
+nothing, and is answered in that same way. This ends a minute after that sender's last
+`gangway in_use`.
+
+A server that's `busy` obeys `stop` and `gangway in_use` but doesn't remember them, so it obeys their
+copies too, and they don't make an older command `stale`.
 
 ## The status
 | Field | Meaning |

@@ -575,6 +575,28 @@ test "a clear is stale up to its sender's highest in_use, but another sender's i
   })
 }
 
+test "a repeated clear is answered as before, but doesn't undo an in_use that came between" {
+  with_paused_server(() => {
+    give("a", ["5 gangway clear", "5 gangway in_use", "5 gangway clear"])
+    expect is_gangway_in_use()
+  })
+}
+
+test "older clears are stale until a minute after their sender's last in_use" {
+  with_paused_server(() => {
+    give("a", ["9 gangway in_use"])
+    wait(50s)
+    give("a", ["3 gangway in_use"])
+
+    // This command also has the server forget what's old.
+    wait(59s)
+    give("b", ["1 level 2000"])
+    expect ask("a", "5 gangway clear") == "stale" and is_gangway_in_use()
+    wait(1s)
+    expect ask("a", "1 gangway clear") == "ok" and not is_gangway_in_use()
+  })
+}
+
 type Client = helm | door | clock
 
 // Each of these leaves a mark on the status if it's carried out at the wrong time, or twice.

@@ -13,11 +13,15 @@ data Latest { attempt: Attempt, outcome: Outcome }
 // The id of a command that was carried out, and when.
 data Mark { id: Int, time: MonotonicTime }
 
-// Each part has a minute of its own, since a late stop is carried out after the latest change.
+// Each part has a minute of its own, since a late `stop` or `gangway in_use` is carried out after
+// the latest change.
 data Record {
   latest: Latest,
   last_stop: Mark? = none,
   last_start: Mark? = none,  // a `move`, `hold`, `relay` or `reset`, which starts automatic tending
+
+  // The time of the last `gangway in_use`, with the highest id since a minute passed without one.
+  last_boarding: Mark? = none,
 }
 
 pub type Senders { records: Table<net.Peer, Record> = Table(), last_sweep: MonotonicTime? = none }
@@ -82,7 +86,14 @@ fn Mark.is_recent(self, now: MonotonicTime) -> Bool { now - @time < memory_time 
 
 // The last start is left out, since it's never newer than the latest change.
 fn Record.is_recent(self, now: MonotonicTime) -> Bool {
-  @latest.is_recent(now) or (@last_stop is some(stop) and stop.is_recent(now))
+  @latest.is_recent(now)
+    or (@last_stop is some(stop) and stop.is_recent(now))
+    or @boarding_id(now) is not none
+}
+
+// The id that a `gangway clear` has to be above, if there's been a `gangway in_use` this minute.
+fn Record.boarding_id(self, now: MonotonicTime) -> Int? {
+  if @last_boarding is some(mark) and mark.is_recent(now) { mark.id } else { none }
 }
 
 // Returns the answer to an attempt that's old or can't be remembered, or none if it's new.
@@ -103,6 +114,12 @@ pub fn Senders.is_spent(self, stop: Attempt) -> Bool {
     or (record.last_start is some(mark) and mark.is_recent(stop.time) and mark.id > stop.id)
 }
 
+// Whether a `gangway clear` is no newer than a `gangway in_use` that its sender has had obeyed.
+pub fn Senders.is_overruled(self, clear: Attempt) -> Bool {
+  record = @records.get(clear.sender) else return false
+  record.boarding_id(clear.time) is some(id) and id >= clear.id
+}
+
 pub fn Senders.remember(edit self, attempt: Attempt, outcome: Outcome) {
   latest = Latest { attempt, outcome }
   @records.get_or_insert(attempt.sender, Record { latest }).latest = latest
@@ -115,6 +132,10 @@ pub fn Senders.mark_carried_out(edit self, attempt: Attempt) {
   match attempt.change {
     :command(:stop) => record.last_stop = mark
     :command(:move(_, _) | :hold | :relay(_) | :reset) => record.last_start = mark
+    :command(:gangway_in_use) => {
+      highest = max(mark.id, record.boarding_id(mark.time) else mark.id)
+      record.last_boarding = Mark { ..mark, id: highest }
+    }
     else => {}
   }
 }

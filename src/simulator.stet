@@ -134,6 +134,7 @@ fn Simulator.apply_once(edit self, attempt: Attempt) -> Outcome {
   is_obeyed = match attempt.change {
     :command(:stop) => not @senders.is_spent(attempt)
     :command(:gangway_in_use) => true
+    :command(:gangway_clear) => screened is none and not @senders.is_overruled(attempt)
     else => screened is none
   }
 
