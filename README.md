@@ -155,11 +155,14 @@ The gangway:
 Commands:
 - Once a command or an `advance` has changed the school, none from that sender with the same id or a
   lower one changes it for a minute. The exceptions are `stop` and `gangway in_use`. They can be obeyed
-  even if they're old, and it's only tested that they make older commands `stale`.
+  even if they're old, and it's only tested that one with a new id makes older commands `stale`.
 - A `stop` changes nothing in the school in the two cases listed under [Requests](#requests). Any other
   `stop` ends automatic tending and every winch's order, and calls the boat off. This assumes that the
   clock never runs backward, and doesn't count a `stop` that the server was too `busy` to remember.
   That a winch with no order stays still is only tested.
+- Once a sender's `gangway in_use` is obeyed, its `gangway clear` with that id or a lower one changes
+  nothing, until a minute after its last `gangway in_use`. Any other `gangway clear` with a new id
+  frees the gangway. As for `stop`, this assumes the clock, and lets a `busy` server off.
 - Apart from `stale` and `busy`, a valid command is refused only for these reasons:
   - It's a `move`, `pay`, `haul`, `relay` or `reset`, and the gangway is in use.
   - It would leave less than 4 m on the drum, or less than 1 m paid out.

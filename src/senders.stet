@@ -74,6 +74,7 @@ pub proof fn stays_in_order(senders: Senders, now: MonotonicTime, later: Monoton
 spec fn Record.is_in_order(self, now: MonotonicTime) -> Bool {
   @latest.attempt.time <= now
     and (if @last_stop is some(stop) { stop.time <= now })
+    and (if @last_boarding is some(boarding) { boarding.time <= now })
     and if @last_start is some(start) {
       start.time <= @latest.attempt.time
         and (start.id <= @latest.attempt.id or now - start.time >= 60s)
@@ -147,6 +148,7 @@ pub fn Senders.forget_old(edit self, now: MonotonicTime) {
     @is_in_order(now) and every attempt: Attempt {
       if attempt.time >= now {
         @is_spent(attempt) == (old self).is_spent(attempt)
+          and @is_overruled(attempt) == (old self).is_overruled(attempt)
           and @is_new(attempt) == (old self).is_new(attempt)
       }
     }

@@ -21,6 +21,7 @@ spec fn is_safe_change(before: School, after: School) -> Bool {
 pub fn Simulator.new() -> Simulator {
   claim every now: MonotonicTime { result.senders.is_in_order(now) }
   claim every stop: Attempt { not result.senders.is_spent(stop) }
+  claim every clear: Attempt { not result.senders.is_overruled(clear) }
 
   Simulator { school: School(), senders: Senders() }
 }
@@ -58,7 +59,10 @@ pub fn Simulator.answer(edit self, sender: net.Peer, request: Request, now: Mono
 
   claim if request.body is :change(change) {
     attempt = Attempt { sender, id: request.id, change, time: now }
-    brakes_unless_spent(old self, attempt, self) and spends_the_right_stops(old self, attempt, self)
+    brakes_unless_spent(old self, attempt, self)
+      and spends_the_right_stops(old self, attempt, self)
+      and clears_unless_overruled(old self, attempt, self)
+      and overrules_the_right_clears(old self, attempt, self)
   } else {
     identical(@senders, old @senders)
   }
@@ -122,9 +126,42 @@ spec fn spends(before: Simulator, attempt: Attempt, stop: Attempt) -> Bool {
   }
 }
 
+// A clear that's overruled changes nothing, and any other that's new frees the gangway.
+spec fn clears_unless_overruled(before: Simulator, attempt: Attempt, after: Simulator) -> Bool {
+  if attempt.change is not :command(:gangway_clear) { return true }
+  if not before.senders.is_in_order(attempt.time) { return true }
+  if before.senders.is_overruled(attempt) { return identical(after.school, before.school) }
+  if not before.senders.is_new(attempt) or after.senders.has_no_room_for(attempt.sender) {
+    return true
+  }
+
+  not after.school.is_gangway_in_use()
+}
+
+// For a minute, a `gangway in_use` overrules its sender's clears up to its own id, and those that
+// were overruled when it came. Nothing else changes which are, nor does one that isn't remembered.
+spec fn overrules_the_right_clears(before: Simulator, attempt: Attempt, after: Simulator) -> Bool {
+  if not before.senders.is_in_order(attempt.time) { return true }
+  is_boarding = attempt.change is :command(:gangway_in_use)
+    and not after.senders.has_no_room_for(attempt.sender)
+  every clear: Attempt {
+    if clear.time >= attempt.time {
+      after.senders.is_overruled(clear)
+        == if is_boarding and clear.sender == attempt.sender {
+          was_overruled = before.senders.is_overruled(Attempt { ..clear, time: attempt.time })
+          attempt.is_within_a_minute(clear.time) and (clear.id <= attempt.id or was_overruled)
+        } else {
+          before.senders.is_overruled(clear)
+        }
+    }
+  }
+}
+
 fn Simulator.apply_once(edit self, attempt: Attempt) -> Outcome {
   claim brakes_unless_spent(old self, attempt, self)
   claim spends_the_right_stops(old self, attempt, self)
+  claim clears_unless_overruled(old self, attempt, self)
+  claim overrules_the_right_clears(old self, attempt, self)
   claim if attempt.change is :command(:gangway_in_use) { @school.is_gangway_in_use() }
 
   @senders.forget_old(attempt.time)
@@ -151,7 +188,8 @@ fn Simulator.apply(edit self, change: Change) -> Outcome {
     @school.orders is :manual(turns) and turns == [0; 4] and @school.boat is none
   }
 
-  claim if change is :command(:stop | :hold) { result is :done }
+  claim if change is :command(:stop | :hold | :gangway_in_use) { result is :done }
+  claim if change is :command(:gangway_clear) { not @school.is_gangway_in_use() }
   claim if change is :command(:move(_, _) | :reset) {
     (result is :done) == not (old @school).is_gangway_in_use()
   }
