@@ -376,6 +376,22 @@ test "a pay that races with a cut never takes the reserved turns" {
   })
 }
 
+fn lengthen_every_line() {
+  for i, line in Line.all { give("rigger", ["{i} length {line.name} 60000"]) }
+}
+
+test "a hull that was hauled against the bank comes home" {
+  with_paused_server(() => {
+    lengthen_every_line()
+    give("a", ["1 level 6000", "2 haul bow_bank 16000", "3 pay bow_river 27000"])
+    give("a", ["4 pay stern_bank 34000", "5 pay stern_river 27000"])
+    skip(400)
+    give("a", ["6 move 0 0"])
+    skip(1_800)
+    expect is_hull_near(0, within_mm: 50) and winch_numbers("tension_n").all(n => n <= 3_000)
+  })
+}
+
 test "a move that races with boarding never shifts the hull" {
   with_paused_server(() => {
     requests = ["1 move 0 5000", "1 gangway in_use", "1 haul bow_bank 2000"]
