@@ -687,6 +687,51 @@ test "hold keeps a hull that hangs on two long lines where it is" {
   expect school.mm_from(held_at) <= 5 and school.mooring.tensions().all(tension => tension < 4_000)
 }
 
+type CalmSpeed = Int where 0 <= it <= 1_000
+
+// From the gangway's hinge. Lines of 60 m reach all these places, some of them beyond the anchors.
+type FarAlongMm = Int where -22_000 <= it <= 22_000
+type FarOutMm = Int where 3_000 <= it <= 36_000
+
+// A school that's been let out to this place by hand, on long lines that only just reach it.
+fn school_at(
+  place: (FarAlongMm, FarOutMm),
+  level: LevelMm,
+  current: (CalmSpeed, Bearing),
+) -> School {
+  water = River { level: to_meters(level), current: current_of(current.0, current.1) }
+  position = Vector { x: to_meters(place.0), y: to_meters(place.1) }
+  lengths = tending.lengths_under([0.0; 4], position, water, [0.0; 4])
+  winches = for_each_line(line => Winch(lengths[Int(line)], 60_000))
+  School { mooring: Mooring(water, position, winches), orders: :manual([0; 4]), river_goal: water }
+}
+
+// Runs until the winches and the boat have come to rest, which mustn't take half an hour.
+fn School.run_to_rest(edit self) {
+  for _ in 0..180 {
+    before = copy self
+    @advance(10s)
+    has_moved = Line.all.any(line => (@paid_out(line) - before.paid_out(line)).abs() > 2)
+    if not has_moved and @boat is none and @mooring.river == before.mooring.river { return }
+  }
+
+  panic("the school never came to rest")
+}
+
+test "in a current of up to 1 m/s, the hull is held anywhere without strain, and comes home" (
+  place: (FarAlongMm, FarOutMm),
+  level: LevelMm,
+  current: (CalmSpeed, Bearing),
+) {
+  var school = school_at(place, level, current)
+  school.given([:hold])
+  school.advance(30s)
+  expect school.mooring.tensions().all(tension => tension < 18_000)
+  school.given([:move(0, 0)])
+  school.run_to_rest()
+  expect school.mm_from(Vector.zero()) <= 2 and school.stopped_by == [none; 4]
+}
+
 // Cuts the line back so that no more of it can be paid out.
 fn School.cut_short(edit self, line: Line) {
   @given([:length(line, FullLengthMm(@paid_out(line) + 4_000))])

@@ -37,3 +37,19 @@ test "the pretension is given up at no station, whatever the river" (
     + Vector { x: site.to_meters(station.0), y: site.to_meters(station.1) }
   expect workable_tensions(position, water).all(tension => tension >= 2_000.0)
 }
+
+type CalmSpeed = Int where 0 <= it <= 1_000
+
+// A plan that's near the limit stalls too, since the lines bear a little more on the way.
+test "in a current of up to 1 m/s, no place has a plan that's near the tension limit" (
+  level: LevelMm,
+  current: (CalmSpeed, Bearing),
+) {
+  water = River { level: site.to_meters(level), current: current_of(current.0, current.1) }
+  for along in -30..=30 {
+    for out in 3..=45 {
+      position = Vector { x: F64(along), y: F64(out) }
+      expect workable_tensions(position, water).all(tension => tension < 18_000.0)
+    }
+  }
+}
