@@ -31,14 +31,19 @@
 13. A line's length changes only by `length` for that winch, or by `reset`.
 14. Within the minute, a sender's older `gangway clear` never undoes its `gangway in_use`. A `busy`
     server is let off for the senders that it can't remember.
+15. In a steady current of up to 1 m/s, with the gangway clear and enough line, neither tending nor
+    the boat stalls for good at the tension limit.
 
 ## Other rules
 - Automatic tending brings every line to at least 2 kN (less 20 N for rounding) once the hull is at
   its station, if the current is steady at up to 2 m/s and no anchor has dragged. Lines can bear less
   on the way there. A stronger cross-current can overload two lines and leave the other two slack.
+- Tending's *ceiling* is 10 kN plus twice the current's pull on the hull. That's 10.9 kN in the usual
+  current, and at most 17.2 kN at 1 m/s.
 - Long lines can let the hull out to the edge of its anchors, or beyond, where 2 kN on every line
-  would overload some. No `move` has a station there, but a `hold` can. Tending then asks only for
-  what the current needs. Nothing holds a hull out there against a current that sets back in.
+  would take some over the ceiling or the tension limit. No `move` has a station there, but a `hold`
+  can. Tending then asks only for what the current needs. Nothing holds a hull out there against a
+  current that sets back in.
 - While the chart shows any line to be slack, and none is spared, automatic tending only takes up
   slack.
 - At the station, a spared line is left at most about 250 N more than the current alone needs of it,

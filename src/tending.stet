@@ -6,6 +6,7 @@ import ./hull
 import ./mooring { Readings, tension_limit }
 import ./river { River }
 import ./site { Line, Vector, for_each_line }
+import ./strain
 import ./winch { Turn, max_turn_per_step }
 
 // No line is left with less than this, in newtons, so none is slack when the current swings.
@@ -26,7 +27,7 @@ const max_imbalance = 100.0
 // there the pretension is given up. If the current sets back in, no line needs any tension at all.
 fn workable_tensions(position: Vector, river: River) -> [F64; 4] {
   if shared_tensions(position, river, pretension) is some(taut) {
-    if is_within_limit(taut) or can_be_taut(position, river.level) { return taut }
+    if are_within(taut, F64(tension_limit)) or can_be_taut(position, river.level) { return taut }
   }
 
   shared_tensions(position, river, 0.0) else [0.0; 4]
@@ -34,18 +35,15 @@ fn workable_tensions(position: Vector, river: River) -> [F64; 4] {
 
 // Whether the place allows the pretension, whatever the current may add.
 fn can_be_taut(position: Vector, level: F64) -> Bool {
-  still_water = River { level, current: Vector.zero() }
-  shared_tensions(position, still_water, pretension) is some(taut) and is_within_limit(taut)
+  shared_tensions(position, River { level, current: Vector.zero() }, pretension) is not none
 }
 
-fn is_within_limit(tensions: [F64; 4]) -> Bool {
-  tensions.all(tension => tension <= F64(tension_limit))
-}
+fn are_within(tensions: [F64; 4], most: F64) -> Bool { tensions.all(tension => tension <= most) }
 
 // Returns the most even tensions (by the least sum of squares) that hold the hull at `position`,
 // each at least `least`. Four equal springs in place of the lines would share the load in just that
 // way, so this finds how far those would give. A faint tether keeps that finite where no tensions
-// can hold the hull, and then this returns none.
+// can hold the hull, and then this returns none. So it does if they would be over the ceiling.
 fn shared_tensions(position: Vector, river: River, least: F64) -> [F64; 4]? {
   directions =
     for_each_line(line => hull.pull_direction(line, line.charted_anchor(), position, river.level))
@@ -59,7 +57,8 @@ fn shared_tensions(position: Vector, river: River, least: F64) -> [F64; 4]? {
   })
 
   if rest.length() * tether_stiffness > max_imbalance { return none }
-  for_each_line(line => spring_tension(directions[Int(line)], rest, least))
+  tensions = for_each_line(line => spring_tension(directions[Int(line)], rest, least))
+  if are_within(tensions, strain.ceiling(river.current)) { tensions } else { none }
 }
 
 fn spring_tension(direction: Vector, give: Vector, least: F64) -> F64 {
