@@ -392,6 +392,20 @@ test "a hull that was hauled against the bank comes home" {
   })
 }
 
+test "with a long line spared, the others bring the hull near its station" {
+  with_paused_server(() => {
+    lengthen_every_line()
+    give("a", ["1 current 500 90", "2 pay bow_bank 34000", "3 pay bow_river 27000"])
+    give("a", ["4 pay stern_bank 34000", "5 pay stern_river 27000"])
+    skip(400)
+    give("a", ["6 holding bow_bank 0", "7 hold", "8 advance 60", "9 holding bow_bank 30000"])
+    give("a", ["10 current 500 0", "11 move 0 0"])
+    skip(2_400)
+    expect is_hull_near(0, within_mm: 2_500) and winch_numbers("tension_n").all(n => n <= 9_000)
+    expect poll("slipping") == `["bow_bank"]` and winch_numbers("paid_out_mm")[0] >= 55_819
+  })
+}
+
 test "a move that races with boarding never shifts the hull" {
   with_paused_server(() => {
     requests = ["1 move 0 5000", "1 gangway in_use", "1 haul bow_bank 2000"]
