@@ -732,6 +732,20 @@ test "in a current of up to 1 m/s, the hull is held anywhere without strain, and
   expect school.mm_from(Vector.zero()) <= 2 and school.stopped_by == [none; 4]
 }
 
+test "in a current of up to 1 m/s, three lines bring the hull near its berth from anywhere" (
+  spared: Line,
+  place: (FarAlongMm, FarOutMm),
+  level: LevelMm,
+  current: (CalmSpeed, Bearing),
+) {
+  var school = school_at(place, level, current)
+  school.is_slipping[Int(spared)] = true
+  school.given([:move(0, 0)])
+  school.run_to_rest()
+  expect school.mm_from(Vector.zero()) <= 5_000
+  expect school.mooring.tensions().all(tension => tension < 10_000)
+}
+
 // Cuts the line back so that no more of it can be paid out.
 fn School.cut_short(edit self, line: Line) {
   @given([:length(line, FullLengthMm(@paid_out(line) + 4_000))])
