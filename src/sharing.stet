@@ -3,6 +3,7 @@ import ./balance
 import ./hull
 import ./river { River }
 import ./site { Line, Vector, for_each_line }
+import ./strain
 import ./tending { pretension }
 
 // The most, in newtons, that keeping other lines taut may add to a spared line's load.
@@ -13,14 +14,17 @@ const max_extra_load = 250.0
 const strain_per_relief = 30_000.0
 pub const max_strain = 8_000.0
 
-type Sharing { directions: [Vector; 4], drag: Vector, is_spared: [Bool; 4] }
+type Sharing { directions: [Vector; 4], current: Vector, is_spared: [Bool; 4] }
 
 // Returns the tensions that hold the hull at `position`. A spared line and the one opposite it bear
 // only what they must, since any more on either would come onto the spared line.
 pub fn tensions_for(position: Vector, river: River, is_spared: [Bool; 4]) -> [F64; 4] {
   directions =
     for_each_line(line => hull.pull_direction(line, line.charted_anchor(), position, river.level))
-  sharing = Sharing { directions, drag: hull.drag(river.current), is_spared }
+  sharing = Sharing { directions, current: river.current, is_spared }
+
+  // At the very edge of the anchors, the current alone can need more than the ceiling.
+  if not sharing.is_under_ceiling(0.0) { return [0.0; 4] }
   sharing.tensions(sharing.best_bracing())
 }
 
@@ -31,7 +35,8 @@ fn Sharing.can_brace(self, line: Line) -> Bool {
 
 // Each line that can brace pulls with `bracing`, and two neighbors take the force that's left.
 fn Sharing.tensions(self, bracing: F64) -> [F64; 4] {
-  var tensions = for_each_line(line => if @can_brace(line) { bracing } else { 0.0 }), force = @drag
+  var tensions = for_each_line(line => if @can_brace(line) { bracing } else { 0.0 })
+  var force = hull.drag(@current)
   for i, tension in tensions { force += @directions[i].scale(tension) }
 
   for first in [Line.bow_bank, :stern_river] {
@@ -55,9 +60,15 @@ fn Sharing.tensions(self, bracing: F64) -> [F64; 4] {
 fn Sharing.best_bracing(self) -> F64 {
   needs = @tensions(0.0)
   balance.find_zero(0.0, bracing => {
-    is_good = @adds_little(needs, bracing) and (bracing <= pretension or @is_worth_strain(bracing))
+    is_good = @is_under_ceiling(bracing)
+      and @adds_little(needs, bracing)
+      and (bracing <= pretension or @is_worth_strain(bracing))
     if is_good { 1.0 } else { -1.0 }
   })
+}
+
+fn Sharing.is_under_ceiling(self, bracing: F64) -> Bool {
+  strain.is_under_ceiling(@tensions(bracing), @current)
 }
 
 // A spared line may be slack, so one that the current doesn't need is given no load at all.
@@ -70,11 +81,11 @@ fn Sharing.adds_little(self, needs: [F64; 4], bracing: F64) -> Bool {
 
 fn Sharing.is_worth_strain(self, bracing: F64) -> Bool {
   (tensions, harder) = (@tensions(bracing), @tensions(bracing + 1.0))
-  var relief = 0.0, strain = bracing
+  var relief = 0.0, hardest = bracing
   for line in Line.all {
     if @is_spared[Int(line)] { relief += tensions[Int(line)] - harder[Int(line)] }
-    if @can_brace(line) { strain = max(strain, tensions[Int(line)]) }
+    if @can_brace(line) { hardest = max(hardest, tensions[Int(line)]) }
   }
 
-  strain <= min(relief * strain_per_relief, max_strain)
+  hardest <= min(relief * strain_per_relief, max_strain)
 }

@@ -27,7 +27,7 @@ const max_imbalance = 100.0
 // there the pretension is given up. If the current sets back in, no line needs any tension at all.
 fn workable_tensions(position: Vector, river: River) -> [F64; 4] {
   if shared_tensions(position, river, pretension) is some(taut) {
-    if are_within(taut, F64(tension_limit)) or can_be_taut(position, river.level) { return taut }
+    if is_within_limit(taut) or can_be_taut(position, river.level) { return taut }
   }
 
   shared_tensions(position, river, 0.0) else [0.0; 4]
@@ -38,7 +38,9 @@ fn can_be_taut(position: Vector, level: F64) -> Bool {
   shared_tensions(position, River { level, current: Vector.zero() }, pretension) is not none
 }
 
-fn are_within(tensions: [F64; 4], most: F64) -> Bool { tensions.all(tension => tension <= most) }
+fn is_within_limit(tensions: [F64; 4]) -> Bool {
+  tensions.all(tension => tension <= F64(tension_limit))
+}
 
 // Returns the most even tensions (by the least sum of squares) that hold the hull at `position`,
 // each at least `least`. Four equal springs in place of the lines would share the load in just that
@@ -58,7 +60,7 @@ fn shared_tensions(position: Vector, river: River, least: F64) -> [F64; 4]? {
 
   if rest.length() * tether_stiffness > max_imbalance { return none }
   tensions = for_each_line(line => spring_tension(directions[Int(line)], rest, least))
-  if are_within(tensions, strain.ceiling(river.current)) { tensions } else { none }
+  if strain.is_under_ceiling(tensions, river.current) { tensions } else { none }
 }
 
 fn spring_tension(direction: Vector, give: Vector, least: F64) -> F64 {
