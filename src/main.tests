@@ -406,6 +406,40 @@ test "with a long line spared, the others bring the hull near its station" {
   })
 }
 
+test "the boat lays both anchors again after a flood has dragged them far" {
+  with_paused_server(() => {
+    give("a", ["1 holding bow_bank 5000", "2 holding stern_bank 5000", "3 current 3000 90"])
+    skip(600)
+    give("a", ["4 current 500 0", "5 advance 60"])
+    give("a", ["6 holding bow_bank 30000", "7 holding stern_bank 30000"])
+    skip(300)
+    give("a", ["8 relay bow_bank"])
+    skip(1_800)
+    expect is_boat_in() and poll("slipping") == `["stern_bank"]`
+    give("a", ["9 relay stern_bank"])
+    skip(1_800)
+    expect poll("slipping") == "[]" and is_hull_near(0, within_mm: 50)
+  })
+}
+
+// The anchor drags beyond the hull, so its line is taut where the chart shows it to be slack.
+test "the hull comes home though an anchor has dragged unnamed under a steep line" {
+  with_paused_server(() => {
+    lengthen_every_line()
+    give("a", ["1 pay bow_bank 34000", "2 pay stern_bank 34000", "3 pay stern_river 26000"])
+    give("a", ["4 level 2624", "5 current 408 138"])
+    skip(400)
+    give("a", ["6 haul bow_river 25932"])
+    skip(300)
+    give("a", ["7 holding bow_river 0"])
+    skip(66)
+    give("a", ["8 holding bow_river 30000", "9 current 0 0", "10 move 0 0"])
+    skip(900)
+    expect poll("slipping") == "[]"
+    expect is_hull_near(0, within_mm: 50) and winch_numbers("tension_n").all(n => n <= 3_000)
+  })
+}
+
 test "a move that races with boarding never shifts the hull" {
   with_paused_server(() => {
     requests = ["1 move 0 5000", "1 gangway in_use", "1 haul bow_bank 2000"]
