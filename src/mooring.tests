@@ -92,3 +92,13 @@ test "carrying waits at the tension limit, and never adds to an overload" {
 pub fn mm_dragged(mooring: Mooring, line: Line) -> Int {
   site.to_mm((mooring.anchors[Int(line)] - line.charted_anchor()).length())
 }
+
+// Returns the mooring with this anchor dragged to `anchor`, and its line let out or taken in to suit.
+pub fn with_anchor_at(mooring: Mooring, line: Line, anchor: Vector) -> Mooring {
+  var anchors = copy mooring.anchors, winches = copy mooring.winches
+  span = line.span(anchor, mooring.position, mooring.river.level).length()
+  anchors[Int(line)] = anchor
+  winches[Int(line)] = Winch(max(site.to_mm(span), winch.min_paid_out_mm), 60_000)
+  position = rigging_of(anchors, winches).settle(mooring.position, mooring.river)
+  Mooring { ..mooring, anchors, winches, position }
+}

@@ -745,6 +745,30 @@ test "in a current of up to 1 m/s, three lines bring the hull near its berth fro
   expect school.mooring.tensions().all(tension => tension < 10_000)
 }
 
+type DraggedMm = Int where -15_000 <= it <= 15_000
+
+test "in a current of up to 1 m/s, no dragged anchor has tending strain a line or the boat wait" (
+  dragged: Line,
+  from_hull: (DraggedMm, DraggedMm),
+  place: (FarAlongMm, FarOutMm),
+  level: LevelMm,
+  current: (CalmSpeed, Bearing),
+) {
+  var school = school_at(place, level, current)
+  anchor = school.mooring.position + Vector { x: to_meters(from_hull.0), y: to_meters(from_hull.1) }
+  school.mooring = mooring.with_anchor_at(school.mooring, dragged, anchor)
+  school.is_slipping[Int(dragged)] = true
+  school.given([:move(0, 0), :relay(dragged)])
+  mm_to_carry = school.mm_dragged(dragged)
+  for _ in 0..16 {
+    school.advance(10s)
+    expect school.mooring.tensions().all(tension => tension < 19_500)
+  }
+
+  // The boat has had hold of the anchor for 100 seconds.
+  expect school.mm_dragged(dragged) <= max(mm_to_carry - 4_900, 0)
+}
+
 // Cuts the line back so that no more of it can be paid out.
 fn School.cut_short(edit self, line: Line) {
   @given([:length(line, FullLengthMm(@paid_out(line) + 4_000))])
