@@ -39,13 +39,14 @@
   its station, if the current is steady at up to 2 m/s and no anchor has dragged. Lines can bear less
   on the way there. A stronger cross-current can overload two lines and leave the other two slack.
 - Tending's *ceiling* is 10 kN plus twice the current's pull on the hull. That's 10.9 kN in the usual
-  current, and at most 17.2 kN at 1 m/s.
+  current, and at most 17.2 kN at 1 m/s. Tending hauls no line beyond it, and pays out any that
+  bears more, even a spared one.
 - Long lines can let the hull out to the edge of its anchors, or beyond, where 2 kN on every line
   would take some over the ceiling or the tension limit. No `move` has a station there, but a `hold`
   can. Tending then asks only for what the current needs. Nothing holds a hull out there against a
   current that sets back in.
 - While the chart shows any line to be slack, and none is spared, automatic tending only takes up
-  slack.
+  slack. Meanwhile it pays out only a line that's over both the ceiling and 19 kN.
 - At the station, a spared line is left at most about 250 N more than the current alone needs of it,
   and nothing if the current doesn't need it. The line opposite it, at the far corner, gives up its
   2 kN. The other two keep theirs if that costs the spared line no more.
@@ -55,14 +56,14 @@
   too long for that station, and nothing else will take the hull there. Like any `stopped_by`, it
   stays after a `stop` until that winch is next turned or tended. While another winch is out of line,
   it may not show for a spared line that the current doesn't need.
-- While a line is spared, no line is paid out beyond its length at the station, with two exceptions.
-  One is the line that the boat holds. The other is a spared line that's drawn tight against its
-  opposite while the hull is off its station, which gives up to 50 cm more. After that it holds the
-  hull, even if that's more than the current would need of it.
+- While a line is spared, no line is paid out beyond its length at the station, unless it's over
+  the ceiling or the boat holds it. But a spared line that's drawn tight against its opposite, while
+  the hull is off its station, gives up to 50 cm more. After that it holds the hull, even if that's
+  more than the current would need of it.
 - A spared line that's slack isn't paid out until it's taut again.
 - If the station is beyond the reach of the line that the boat is carrying back, the boat tows the
-  hull off it, or waits for good if other lines hold the hull. That can follow a `hold`, or a `relay`
-  in manual mode, far from the berth, or a `length`. A `move` or a longer line frees it.
+  hull off it. That can follow a `hold`, or a `relay` in manual mode, far from the berth, or a
+  `length`. If another line has run out too and holds the hull, the boat waits until one is longer.
 - While the gangway is in use, the winches never take the hull more than 5 cm from where it's kept.
   The river or a dragging anchor can, and then the winches never take it any farther.
 - A `hold` while the gangway is in use doesn't grant another 5 cm. If the hull is within 5 cm of

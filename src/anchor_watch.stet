@@ -23,8 +23,7 @@ pub fn expected_position(readings: Readings) -> Vector {
 // The anchor has moved at least that far.
 pub fn slip(readings: Readings, line: Line) -> F64 {
   span = line.span(line.charted_anchor(), readings.position, readings.river.level).length()
-  length = site.to_meters(readings.winches[Int(line)].paid_out_mm)
-  max(span - hull.stretched_length(length, F64(readings.tensions[Int(line)])), 0.0)
+  max(span - readings.stretched_length(line), 0.0)
 }
 
 pub fn slipping_anchors(readings: Readings) -> List<Line> {

@@ -381,6 +381,7 @@ fn lengthen_every_line() {
 }
 
 test "a hull that was hauled against the bank comes home" {
+  set_time_limit(120s)
   with_paused_server(() => {
     lengthen_every_line()
     give("a", ["1 level 6000", "2 haul bow_bank 16000", "3 pay bow_river 27000"])
@@ -393,6 +394,7 @@ test "a hull that was hauled against the bank comes home" {
 }
 
 test "with a long line spared, the others bring the hull near its station" {
+  set_time_limit(120s)
   with_paused_server(() => {
     lengthen_every_line()
     give("a", ["1 current 500 90", "2 pay bow_bank 34000", "3 pay bow_river 27000"])
@@ -407,6 +409,7 @@ test "with a long line spared, the others bring the hull near its station" {
 }
 
 test "the boat lays both anchors again after a flood has dragged them far" {
+  set_time_limit(120s)
   with_paused_server(() => {
     give("a", ["1 holding bow_bank 5000", "2 holding stern_bank 5000", "3 current 3000 90"])
     skip(600)

@@ -35,6 +35,12 @@ pub type Mooring {
 // What the school's instruments show. They can't see where the anchors really are.
 pub data Readings { river: River, position: Vector, winches: [Winch; 4], tensions: [Int; 4] }
 
+// The meters of line between the fairlead and the anchor, counting stretch and any slack.
+pub fn Readings.stretched_length(self, line: Line) -> F64 {
+  length = site.to_meters(@winches[Int(line)].paid_out_mm)
+  hull.stretched_length(length, F64(@tensions[Int(line)]))
+}
+
 pub fn Mooring.new(river: River, position: Vector, winches: [Winch; 4]) -> Mooring {
   anchors = for_each_line(line => line.charted_anchor())
   resting_position = rigging_of(anchors, winches).settle(position, river)

@@ -93,7 +93,8 @@ pub fn mm_dragged(mooring: Mooring, line: Line) -> Int {
   site.to_mm((mooring.anchors[Int(line)] - line.charted_anchor()).length())
 }
 
-// Returns the mooring with this anchor dragged to `anchor`, and its line let out or taken in to suit.
+// Returns the mooring with this anchor dragged to `anchor`, and its line let out or taken in to
+// suit.
 pub fn with_anchor_at(mooring: Mooring, line: Line, anchor: Vector) -> Mooring {
   var anchors = copy mooring.anchors, winches = copy mooring.winches
   span = line.span(anchor, mooring.position, mooring.river.level).length()

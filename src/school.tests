@@ -801,7 +801,7 @@ test "a spared line gives way to an opposite that's too short for the station" {
   expect school.mooring.tensions()[0] < 6_000
 }
 
-test "the boat tows the hull by a line that's too short, or waits if a spared one holds it back" {
+test "the boat tows the hull by a line that's too short, and a spared one gives way" {
   var school = School()
   dragged: List<Line> = each([:bow_bank], [:bow_bank, :stern_river])
   for line in dragged { school.given([:holding(line, 1_000), :haul(line, 4_000)]) }
@@ -816,7 +816,7 @@ test "the boat tows the hull by a line that's too short, or waits if a spared on
     expect school.mooring.tensions().all(tension => tension <= 20_000)
   }
 
-  expect school.stopped_by[0] == :reserved_turns and (school.boat is none) == (dragged.size == 1)
+  expect school.stopped_by[0] == :reserved_turns and school.boat is none
   school.given([:length(:bow_bank, 40_000)])
   school.advance(120s)
   expect school.boat is none and not school.is_slipping[0] and school.stopped_by[0] is none

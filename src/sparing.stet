@@ -3,6 +3,7 @@ import ./anchor_watch
 import ./mooring { Readings }
 import ./sharing { max_strain }
 import ./site { Line, Vector, for_each_line }
+import ./strain
 import ./tending { in_step, lengths_under, lookahead }
 import ./winch { Turn, max_turn_per_step }
 
@@ -61,6 +62,7 @@ pub fn plan(readings: Readings, goal: Vector, is_spared: [Bool; 4], held: Line?)
     }
   }
 
+  plan.turns = strain.eased(plan.turns, readings, [strain.ceiling(river.current); 4])
   plan
 }
 

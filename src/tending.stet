@@ -12,6 +12,8 @@ import ./winch { Turn, max_turn_per_step }
 // No line is left with less than this, in newtons, so none is slack when the current swings.
 pub const pretension = 2_000.0
 
+const near_limit = F64(tension_limit) - 1_000.0
+
 // The winches aim only this many meters ahead, which keeps the lines taut all through a long move.
 pub const lookahead = 0.25
 
@@ -87,14 +89,20 @@ pub fn lengths_under(
 
 // Returns this step's turns, which bring the hull toward `goal` or keep it there.
 pub fn next_turns(readings: Readings, goal: Vector) -> [Turn; 4] {
-  // Slack is taken up first. Easing the loaded lines any sooner would let the hull sag away.
+  ceiling = strain.ceiling(readings.river.current)
+
+  // Slack is taken up first. Easing the loaded lines any sooner would let the hull sag away, so
+  // they only give enough to keep off the tension limit.
   take_ups =
     for_each_line<Turn>(line => if has_slack(readings, line) { -max_turn_per_step } else { 0 })
-  if take_ups != [0; 4] { return take_ups }
+  if take_ups != [0; 4] {
+    return strain.eased(take_ups, readings, [max(ceiling, near_limit); 4])
+  }
 
   slips = for_each_line(line => anchor_watch.slip(readings, line))
   lengths = lengths_for(site.move_toward(readings.position, goal, lookahead), readings.river, slips)
-  in_step(for_each_line(line => lengths[Int(line)] - readings.winches[Int(line)].paid_out_mm))
+  changes = for_each_line(line => lengths[Int(line)] - readings.winches[Int(line)].paid_out_mm)
+  strain.eased(in_step(changes), readings, [ceiling; 4])
 }
 
 // This goes by length and not by tension, since it takes none to tow the hull through still water.
