@@ -45,8 +45,8 @@
   would take some over the ceiling or the tension limit. No `move` has a station there, but a `hold`
   can. Tending then asks only for what the current needs. Nothing holds a hull out there against a
   current that sets back in.
-- While the chart shows any line to be slack, and none is spared, automatic tending only takes up
-  slack. Meanwhile it pays out only a line that's over both the ceiling and 19 kN.
+- While any line bears nothing and is slack by the chart, and none is spared, automatic tending only
+  takes up slack. Meanwhile it pays out only a line that's over both the ceiling and 19 kN.
 - At the station, a spared line is left at most about 250 N more than the current alone needs of it,
   and nothing if the current doesn't need it. The line opposite it, at the far corner, gives up its
   2 kN. The other two keep theirs if that costs the spared line no more.

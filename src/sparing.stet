@@ -31,7 +31,7 @@ pub fn plan(readings: Readings, goal: Vector, is_spared: [Bool; 4], held: Line?)
   }
 
   river = readings.river
-  slips = for_each_line(line => anchor_watch.slip(readings, line))
+  slips = for_each_line(line => anchor_watch.chart_error(readings, line))
   aim = site.move_toward(readings.position, goal, lookahead)
   at_aim = lengths_under(sharing.tensions_for(aim, river, is_spared), aim, river, slips)
   loads_at_goal = sharing.tensions_for(goal, river, is_spared)

@@ -99,14 +99,16 @@ pub fn next_turns(readings: Readings, goal: Vector) -> [Turn; 4] {
     return strain.eased(take_ups, readings, [max(ceiling, near_limit); 4])
   }
 
-  slips = for_each_line(line => anchor_watch.slip(readings, line))
+  slips = for_each_line(line => anchor_watch.chart_error(readings, line))
   lengths = lengths_for(site.move_toward(readings.position, goal, lookahead), readings.river, slips)
   changes = for_each_line(line => lengths[Int(line)] - readings.winches[Int(line)].paid_out_mm)
   strain.eased(in_step(changes), readings, [ceiling; 4])
 }
 
-// This goes by length and not by tension, since it takes none to tow the hull through still water.
+// Tension alone can't tell, since it takes none to tow the hull through still water. Nor can length
+// alone, since an anchor may have dragged away from the hull.
 fn has_slack(readings: Readings, line: Line) -> Bool {
+  if readings.tensions[Int(line)] > 0 { return false }
   span = line.span(line.charted_anchor(), readings.position, readings.river.level).length()
   readings.winches[Int(line)].paid_out_mm - site.to_mm(span) > max_turn_per_step
 }
