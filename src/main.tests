@@ -65,10 +65,10 @@ fn give(client: Str, requests: [Str]) {
   for request in requests { expect ask(client, request) == "ok" }
 }
 
-fn is_hull_near(out_mm: Int, within_mm: Int = 5) -> Bool {
+fn is_hull_near(out_mm: Int, within_mm: Int = 5, along_mm: Int = 0) -> Bool {
   hull = json.parse(poll("hull"))
   at = hull.at("measured_mm")
-  F64(at.at("along").int()).hypot(F64(at.at("out").int() - out_mm)) <= F64(within_mm)
+  F64(at.at("along").int() - along_mm).hypot(F64(at.at("out").int() - out_mm)) <= F64(within_mm)
 }
 
 test "a reply carries its request's id" {
@@ -373,6 +373,42 @@ test "a pay that races with a cut never takes the reserved turns" {
     (paid_out, on_drum) = paid_out_and_on_drum(:bow_bank)
     expect on_drum >= 4_000
     expect paid_out + on_drum == if replies[2] == "ok" { 30_000 } else { 40_000 }
+  })
+}
+
+fn has_run_out(line: Line) -> Bool { winch_field(Int(line), "stopped_by") == `"reserved_turns"` }
+
+test "the station gives way to a spared line that's too short, until it's long enough" {
+  set_time_limit(120s)
+  with_paused_server(() => {
+    give("a", ["1 holding bow_bank 1000", "2 advance 60"])
+    give("a", ["3 length bow_bank 26000", "4 move 5000 5000"])
+    skip(900)
+    expect has_run_out(:bow_bank) and winch_numbers("anchor_slip_mm")[0] < 100
+    expect poll("hull").contains(`"station_mm":{"along":5000,"out":5000}`)
+    give("a", ["5 length bow_bank 40000"])
+    skip(900)
+    expect is_hull_near(5_000, within_mm: 50, along_mm: 5_000)
+    expect winch_numbers("anchor_slip_mm")[0] < 100
+  })
+}
+
+test "a short line's anchor isn't dragged to keep the berth as the river rises" {
+  with_paused_server(() => {
+    give("a", ["1 holding bow_river 5000", "2 length bow_river 32600", "3 level 6000"])
+    skip(900)
+    expect has_run_out(:bow_river) and winch_numbers("tension_n").all(n => n <= 4_000)
+    expect is_hull_near(0, within_mm: 2_000) and poll("slipping") == "[]"
+  })
+}
+
+test "two short lines that the river has drawn tight bear no more than it puts on them" {
+  with_paused_server(() => {
+    give("a", ["1 length bow_bank 25819", "2 length stern_river 32532"])
+    give("a", ["3 level 6000", "4 move -5000 5000"])
+    skip(900)
+    expect winch_numbers("tension_n").all(n => n <= 11_000)
+    expect has_run_out(:bow_bank) and has_run_out(:stern_river)
   })
 }
 
