@@ -821,3 +821,50 @@ test "the boat tows the hull by a line that's too short, and a spared one gives 
   school.advance(120s)
   expect school.boat is none and not school.is_slipping[0] and school.stopped_by[0] is none
 }
+
+fn School.has_run_out(self, line: Line) -> Bool { @mooring.winches[Int(line)].on_drum_mm < 4_010 }
+
+// Whether the lines reach any place at this distance from `station`, at their usual tensions.
+fn School.reaches_within(self, meters: F64, station: Vector) -> Bool {
+  any degrees in 0..360 {
+    angle = F64(degrees).to_radians()
+    place = @berth() + station + Vector { x: angle.cos(), y: angle.sin() }.scale(meters)
+    lengths = tending.lengths_for(place, @mooring.river)
+    every i, drum in @mooring.winches { lengths[i] <= drum.length_mm - 4_000 }
+  }
+}
+
+type SpareMm = Int where 0 <= it <= 3_000
+
+test "short lines take the hull as near its station as they reach, and bear nothing extra for it" (
+  cuts: [(Line, SpareMm); 2],
+  spared: Line?,
+  ordered: (AlongMm, OutMm),
+  level: LevelMm,
+  current: (CalmSpeed, Bearing),
+) {
+  var school = if spared is some(line) { school_sparing([line]) } else { School() }
+  for (line, spare) in cuts {
+    school.given([:length(line, FullLengthMm(school.paid_out(line) + 4_000 + spare))])
+  }
+
+  school.given([:level(level), :current(current.0, current.1), :move(ordered.0, ordered.1)])
+  school.run_to_rest()
+  station = Vector { x: to_meters(ordered.0), y: to_meters(ordered.1) }
+  missed_by = (school.offset() - station).length()
+  expect school.orders == :automatic(station)
+  if spared is none and missed_by > 0.1 {
+    expect not school.reaches_within(missed_by - 0.1, station)
+    expect school.stopped_by.has(:reserved_turns)
+  }
+
+  // The usual tensions are those that hold the hull in the same place with line to spare.
+  var unhindered = copy school
+  unhindered.given(Line.all.map(line => Command.length(line, 60_000)) + [:hold])
+  unhindered.advance(20s)
+  for i, line in Line.all {
+    // The river itself can draw two opposite lines tight.
+    if not school.has_run_out(line) or school.has_run_out(line.opposite()) { continue }
+    expect school.mooring.tensions()[i] <= unhindered.mooring.tensions()[i] + 700
+  }
+}
