@@ -33,6 +33,8 @@
     server is let off for the senders that it can't remember.
 15. In a steady current of up to 1 m/s, with the gangway clear and enough line, neither tending nor
     the boat stalls for good at the tension limit.
+16. With the gangway clear and the river steady, tending never keeps extra load on a line that has run
+    out just to get nearer the station.
 
 ## Other rules
 - Automatic tending brings every line to at least 2 kN (less 20 N for rounding) once the hull is at
@@ -74,9 +76,15 @@
 - A `pay` or `haul` replaces that winch's unfinished order, and leaves the other winches' orders alone.
 - A `length` is accepted even if it leaves too little line for a `pay` under way, or for the station.
   That winch then stops within 1 cm of its reserved turns, and shows `reserved_turns`. The rest of
-  the `pay` is dropped, but tending carries on once the line is long enough. Until then it keeps
-  pulling toward the station, which can put about 10 kN on the short line and its opposite, even
-  if the short one is spared.
+  the `pay` is dropped.
+- A line's *usual* tension is what tending would ask of it if the station were where the hull is. With
+  a line spared, that can be the 8 kN above. If a line that has run out bears 300 N more, the other
+  winches pay out, even beyond their lengths at the station, until it doesn't or they don't.
+- While the station has given way, the rules for a spared line go by the place that's kept instead. A
+  line that's too short for the station shows `reserved_turns` once it has run out, or once the hull
+  has got to that place.
+- The station doesn't give way while the gangway is in use. Tending then pulls against a short line,
+  up to the ceiling, to keep the hull where it was.
 - A haul is also stopped if it would add to the load on a line that's already overloaded.
 - Paying out is never stopped by the tension limit, even if it throws the load on another line.
   Testers need a way to cause that.

@@ -106,16 +106,23 @@ anchor is back, its name leaves `slipping`. Its `holding` is unchanged, so it ca
 `stop`, `reset`, or an accepted `pay` or `haul` calls the boat off. Except after `reset`, the anchor
 is left where it has got to, and is still named.
 
+## A line that's too short
+If a line is too short for the station, the station gives way. Tending holds the hull about as near to
+it as the lines reach at their usual tensions, spared or not, even if that loses the landing. If the
+river leaves no such place, it holds the hull about where the short lines bear least. The short line's
+winch shows `reserved_turns`, `station_mm` stays as ordered, and tending goes on to the station once
+the line is long enough. The station doesn't give way while the gangway is in use.
+
 ## The model
 The hull is 12 m by 6 m, and the gangway is 10 m long. Each line starts 40 m long, has five reserved
 turns of 0.8 m, and stretches 5% at the tension limit of 20 kN. Winches run at 10 cm a second. The
 hull doesn't turn or have momentum, lines don't sag, and the instruments have no noise. A strong
 cross-current can overload a line by itself, and then the winches may be unable to reach a station.
-Nor can they if a line is too short for it, and that winch then shows `reserved_turns`.
 
 In src/, `hull` and `balance` have the physics, and `mooring` and `winch` enforce the limits.
-`tending` plans the turns, or `sparing` and `sharing` do while a line is spared. `anchor_watch` looks
-for slip, and `school` follows commands and works the `boat`. `protocol`, `status`, `senders` and
+`tending` plans the turns, or `sparing` and `sharing` do while a line is spared. `reach` has the
+station give way to a short line, and `strain` keeps the lines from fighting. `anchor_watch` looks for
+slip, and `school` follows commands and works the `boat`. `protocol`, `status`, `senders` and
 `simulator` answer requests.
 
 ## What's proved

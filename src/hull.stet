@@ -20,6 +20,10 @@ pub fn stretched_length(length: F64, tension: F64) -> F64 { length * stretch(ten
 
 pub fn unstretched_length(span: F64, tension: F64) -> F64 { span / stretch(tension) }
 
+pub fn tension_across(span: F64, length: F64) -> F64 {
+  line_stiffness * max(span / length - 1.0, 0.0)
+}
+
 fn stretch(tension: F64) -> F64 { 1.0 + tension / line_stiffness }
 
 pub fn drag(current: Vector) -> Vector {
@@ -34,7 +38,7 @@ pub fn pull_direction(line: Line, anchor: Vector, position: Vector, level: F64) 
 
 pub fn Rigging.tension(self, line: Line, position: Vector, level: F64) -> F64 {
   span = line.span(@anchors[Int(line)], position, level).length()
-  line_stiffness * max(span / @lengths[Int(line)] - 1.0, 0.0)
+  tension_across(span, @lengths[Int(line)])
 }
 
 // The line's pull on the hull. Its pull on the anchor is the opposite.
@@ -56,4 +60,11 @@ fn Rigging.net_force(self, position: Vector, river: River) -> Vector {
 // Where a hull that's let go at `start` comes to rest.
 pub fn Rigging.settle(self, start: Vector, river: River) -> Vector {
   balance.find_rest(start, position => @net_force(position, river))
+}
+
+// The place nearest to `goal` that stretches no line, or if there's none, where the lines alone
+// would hold the hull. It's found by drawing the hull toward `goal` with just a newton a meter.
+pub fn Rigging.nearest_to(self, goal: Vector, level: F64) -> Vector {
+  still_water = River { level, current: Vector.zero() }
+  balance.find_rest(goal, position => @net_force(position, still_water) + (goal - position))
 }

@@ -8,6 +8,7 @@ import ./mooring {
   has_same_tensions, hauls_are_within_limit, hauls_overload_no_line, leeway, overloads_no_line,
   stays_near,
 }
+import ./reach
 import ./river { Bearing, LevelMm, River, SpeedMmPerSecond, current_of }
 import ./site { Line, Vector, for_each_line, to_meters }
 import ./sparing
@@ -301,8 +302,14 @@ fn School.tend(edit self, station: Vector) {
   proved require if @boarding_station is some(kept) { identical(station, kept) }
 
   goal = @berth() + station
-  plan =
-    sparing.plan(@mooring.readings(), goal, for_each_line(line => @is_spared(line)), @held_line())
+  (readings, is_spared) = (@mooring.readings(), for_each_line(line => @is_spared(line)))
+
+  // The station doesn't give way to a short line while people are on the gangway.
+  plan = if @is_gangway_in_use() {
+    sparing.plan(readings, goal, is_spared, @held_line())
+  } else {
+    reach.plan(readings, goal, is_spared, @held_line())
+  }
 
   // The plan can't see the slack in a line whose anchor has dragged, and so may let the hull sag.
   limits = if @is_gangway_in_use() {
@@ -311,9 +318,7 @@ fn School.tend(edit self, station: Vector) {
     @mooring.turn_winches(plan.turns)
   }
 
-  for i, limit in limits {
-    @stopped_by[i] = if plan.is_held_back[i] { :slipping } else { limit }
-  }
+  for i, limit in limits { @stopped_by[i] = plan.held_by[i] else limit }
 }
 
 // A winch that meets a limit drops the rest of its order.

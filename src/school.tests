@@ -782,8 +782,8 @@ test "tending stops at a short line's reserved turns, and carries on once it's l
   school.advance(450s)
   expect school.mooring.winches[Int(short)].on_drum_mm == 4_000
   expect school.stopped_by[Int(short)] == :reserved_turns and school.is_slipping == [false; 4]
-  expect school.mm_from(Vector.zero()) < 900
-  expect school.mooring.tensions().all(tension => tension < 9_000)
+  expect not school.reaches_within(school.offset().length() - 0.05, Vector.zero())
+  expect school.mooring.tensions().all(tension => tension < 3_000)
   school.given([:length(short, 40_000)])
   school.advance(30s)
   expect school.mm_from(Vector.zero()) <= 2 and school.stopped_by == [none; 4]
@@ -867,4 +867,33 @@ test "short lines take the hull as near its station as they reach, and bear noth
     if not school.has_run_out(line) or school.has_run_out(line.opposite()) { continue }
     expect school.mooring.tensions()[i] <= unhindered.mooring.tensions()[i] + 700
   }
+}
+
+test "the station gives way to a short line only once the gangway is clear" {
+  var school = School()
+  school.cut_short(:bow_river)
+  school.given([:gangway_in_use, :level(6_000)])
+  expect school.mm_shifted_by_winches(Vector.zero(), 420s) == 0
+  expect school.mm_from(Vector.zero()) < 900 and school.stopped_by[1] == :reserved_turns
+  school.given([:gangway_clear])
+  school.advance(60s)
+  expect school.mooring.tensions().all(tension => tension < 3_000)
+  expect school.stopped_by[1] == :reserved_turns
+}
+
+test "a line that has run out is relieved while spared ones keep the hull off its station" {
+  var school = School()
+  school.given([:holding(:bow_bank, 1_000), :holding(:bow_river, 0)])
+  school.advance(40s)
+  school.given([:holding(:bow_bank, 30_000), :holding(:bow_river, 30_000)])
+  school.given([:move(5_000, 5_000), :level(0)])
+  school.advance(120s)
+  school.given([:current(1_000, 90), :move(5_000, -1_000)])
+  school.advance(300s)
+  expect school.held_back() == [:bow_bank, :bow_river] and school.mooring.tensions()[2] > 4_500
+  school.cut_short(:stern_bank)
+  school.advance(60s)
+
+  // The current alone pulls with 3.6 kN.
+  expect school.mooring.tensions().all(tension => tension < 3_600)
 }

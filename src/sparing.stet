@@ -5,7 +5,7 @@ import ./sharing { max_strain }
 import ./site { Line, Vector, for_each_line }
 import ./strain
 import ./tending { in_step, lengths_under, lookahead }
-import ./winch { Turn, max_turn_per_step }
+import ./winch { Limit, Turn, max_turn_per_step }
 
 // The station counts as kept while the hull is within this many meters of it.
 const station_tolerance = 0.02
@@ -16,8 +16,9 @@ const max_idle_pull = 100  // newtons
 const give_per_step_mm = 2
 const max_give_mm = 500
 
-// A winch is held back if the station can't be kept without hauling its spared line.
-pub data Plan { turns: [Turn; 4], is_held_back: [Bool; 4] }
+// A winch is held by `slipping` if the station can't be kept without hauling its spared line, and
+// by `reserved_turns` if the station has given way to it.
+pub data Plan { turns: [Turn; 4], held_by: [Limit?; 4] = [none; 4] }
 
 // Returns this step's turns, which bring the hull as near to `goal` as they can. The boat has hold
 // of the `held` line's anchor.
@@ -26,9 +27,7 @@ pub fn plan(readings: Readings, goal: Vector, is_spared: [Bool; 4], held: Line?)
     if is_spared[i] { result.turns[i] >= 0 }
   }
 
-  if is_spared == [false; 4] {
-    return Plan { turns: tending.next_turns(readings, goal), is_held_back: [false; 4] }
-  }
+  if is_spared == [false; 4] { return Plan { turns: tending.next_turns(readings, goal) } }
 
   river = readings.river
   slips = for_each_line(line => anchor_watch.chart_error(readings, line))
@@ -48,7 +47,7 @@ pub fn plan(readings: Readings, goal: Vector, is_spared: [Bool; 4], held: Line?)
 
   is_under_way = turns.any(turn => turn.abs() == max_turn_per_step)
   is_off_station = (readings.position - goal).length() > station_tolerance
-  var plan = Plan { turns, is_held_back: [false; 4] }
+  var plan = Plan { turns }
   for i, line in Line.all {
     if not (is_spared[i] and is_off_station) { continue }
     excess = readings.winches[i].paid_out_mm - at_goal[i]
@@ -56,7 +55,7 @@ pub fn plan(readings: Readings, goal: Vector, is_spared: [Bool; 4], held: Line?)
     // A line that would bear nothing at the station is still needed to tow the hull there, if
     // nothing else will. That shows once the other winches have slowed down.
     is_needed = loads_at_goal[i] >= 1.0 or not is_under_way
-    plan.is_held_back[i] = excess > max_turn_per_step and is_needed
+    if excess > max_turn_per_step and is_needed { plan.held_by[i] = :slipping }
     if has_stalled(readings, turns) and excess < max_give_mm and is_pulled_against(readings, line) {
       plan.turns[i] = max(turns[i], give_per_step_mm)
     }
@@ -67,7 +66,7 @@ pub fn plan(readings: Readings, goal: Vector, is_spared: [Bool; 4], held: Line?)
 }
 
 // Whether every winch has slowed down, or else run out of line.
-fn has_stalled(readings: Readings, turns: [Turn; 4]) -> Bool {
+pub fn has_stalled(readings: Readings, turns: [Turn; 4]) -> Bool {
   every i, turn in turns {
     turn.abs() < max_turn_per_step or readings.winches[i].limit_on(turn) is not none
   }

@@ -27,7 +27,7 @@ const max_imbalance = 100.0
 // Long lines can let the hull out from among its anchors, where all four pull the same way. Near
 // that edge, two pull almost straight against each other, and would stall at the tension limit. So
 // there the pretension is given up. If the current sets back in, no line needs any tension at all.
-fn workable_tensions(position: Vector, river: River) -> [F64; 4] {
+pub fn workable_tensions(position: Vector, river: River) -> [F64; 4] {
   if shared_tensions(position, river, pretension) is some(taut) {
     if is_within_limit(taut) or can_be_taut(position, river.level) { return taut }
   }
