@@ -80,6 +80,19 @@ def tends_the_longest_lines():
         assert back["hull"]["measured_mm"] == {"along": 0, "out": 0} and back["slipping"] == []
 
 
+def gives_way_to_the_shortest_line():
+    with server("--paused"), connect() as client:
+        commands = [f"length {name} 60000" for name in ["bow_river", "stern_bank", "stern_river"]]
+        commands += ["level 3500", "pay bow_river 27000", "pay stern_bank 34000"]
+        commands += ["pay stern_river 27000", "haul bow_bank 15820"] + ["advance 60"] * 6
+        commands += ["length bow_bank 10000", "move 5000 5000"] + ["advance 60"] * 10
+        for i, command in enumerate(commands):
+            assert ask(client, f"{i} {command}")["ok"], command
+        winches = ask(client, "0 status")["status"]["winches"]
+        assert winches[0]["stopped_by"] == "reserved_turns"
+        assert all(winch["tension_n"] <= 10_900 for winch in winches)
+
+
 def obeys_concurrent_repeats_once():
     with server("--paused"), contextlib.ExitStack() as stack:
         clients = [stack.enter_context(connect()) for _ in range(40)]
@@ -112,5 +125,6 @@ def still_halts_when_full_of_senders():
 keeps_real_time()
 takes_the_largest_requests()
 tends_the_longest_lines()
+gives_way_to_the_shortest_line()
 obeys_concurrent_repeats_once()
 still_halts_when_full_of_senders()
