@@ -6,17 +6,13 @@
   `gangway in_use` keeps an earlier, higher id in force, which is the safer reading: after ids 9 and,
   50 seconds later, 3, `5 gangway clear` is `stale` until second 110. A client that starts its ids
   again and boards at least once a minute must clear with a higher id, or from another socket.
-- What should `length` do if it would leave less than the reserved 4 m on the drum, as
-  `length bow_bank 20000` would with 21819 mm paid out? The ticket allows any length from 10 m to
-  60 m, and keeps what's paid out, but here that would break rule 1 or rule 4. So it's refused with
-  `reserved_turns`, and nothing changes. Haul the line in first.
 
 ## Rules that must always hold
 1. A winch never pays out its last reserved turns of line, and `length` never cuts into them.
 2. A winch never hauls its own line, or any other, beyond the tension limit.
 3. Nobody can reposition the school while the gangway is in use.
 4. The line on a drum plus the line paid out is always that line's full length.
-5. A dragging anchor is reported, and one that holds never is.
+5. A dragging anchor is reported, unless slack or a steep line hides it, and one that holds never is.
 6. A datagram that comes twice, or up to a minute late, never moves the school a second time.
 7. Within its minute, a `stop` is carried out at most once, and never undoes the same sender's later
    `move`, `hold`, `relay` or `reset`. A `busy` server is let off for the senders that it can't
@@ -78,8 +74,8 @@
   That winch then stops within 1 cm of its reserved turns, and shows `reserved_turns`. The rest of
   the `pay` is dropped.
 - A line's *usual* tension is what tending would ask of it if the station were where the hull is. With
-  a line spared, that can be the 8 kN above. If a line that has run out bears 300 N more, the other
-  winches pay out, even beyond their lengths at the station, until it doesn't or they don't.
+  a line spared, that can be the 8 kN above. While a line that has run out bears over 300 N more,
+  any other line that does so too is paid out, even beyond its length at the station.
 - While the station has given way, the rules for a spared line go by the place that's kept instead. A
   line that's too short for the station shows `reserved_turns` once it has run out, or once the hull
   has got to that place.

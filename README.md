@@ -40,7 +40,7 @@ with no id, or of more than 512 bytes, gets no reply. The bow points upstream, a
 | `level MM` | Takes the river to 0 to 6000 mm above low water, at 10 mm a second. It starts at 2000. |
 | `current SPEED DEGREES` | Swings the current to 0 to 3000 mm/s, by 50 mm/s each second. DEGREES is -180 to 180, where 0 is downstream and 90 is out. It starts at `500 0`. |
 | `holding WINCH NEWTONS` | Sets the pull, 0 to 1000000, above which that anchor drags. It starts at 30000. |
-| `length WINCH MM` | Sets that line's full length, 10000 to 60000 mm, even while the gangway is in use. What's paid out stays as it is, and the drum has the rest. It starts at 40000. |
+| `length WINCH MM` | Sets that line's full length, 10000 to 60000 mm, even while the gangway is in use. What's paid out stays as it is, and the drum has the rest, which must be at least 4 m. It starts at 40000. |
 | `advance SECONDS` | Skips ahead by 1 to 60 seconds. |
 | `reset` | Starts the simulation again. |
 
@@ -90,6 +90,7 @@ copies too, and they don't make an older command `stale`.
 An anchor's slip is how far its line, stretched by the measured tension, falls short of where the
 anchor was laid. It's named at over 5 cm if the hull is more than 2 cm from its expected position,
 and otherwise at over 20 cm. The detector sees only the instruments, so slack in a line hides slip.
+So does a steep line: an anchor that's almost under its fairlead can drag well over 25 cm unnamed.
 
 ## Sparing an anchor, and laying it again
 A line is *spared* while its anchor is named in `slipping`, unless the boat has hold of that anchor.
@@ -118,6 +119,7 @@ The hull is 12 m by 6 m, and the gangway is 10 m long. Each line starts 40 m lon
 turns of 0.8 m, and stretches 5% at the tension limit of 20 kN. Winches run at 10 cm a second. The
 hull doesn't turn or have momentum, lines don't sag, and the instruments have no noise. A strong
 cross-current can overload a line by itself, and then the winches may be unable to reach a station.
+In a current of up to 1 m/s, tending pays a line out before it can stall at the tension limit.
 
 In src/, `hull` and `balance` have the physics, and `mooring` and `winch` enforce the limits.
 `tending` plans the turns, or `sparing` and `sharing` do while a line is spared. `reach` has the
@@ -191,10 +193,14 @@ The proofs have these limits:
   when NOTES.md says that they do. This is tried from drawn lines, stations and rivers.
 - That sparing takes the load off a line, and either keeps the station or says which winch is held
   back. This is tried from drawn stations and rivers, with one or two lines spared.
-- What tending and the boat do with a line that's too short, and that a hull which long lines have let
-  out from among its anchors is held there or brought back. These are tried in chosen cases.
+- That the station gives way to a short line, by no more than it must, and leaves no extra load on it.
+  This is tried from drawn lengths, stations and rivers. Two short lines that the river draws tight,
+  and a short line on the boat or under the gangway, are tried in chosen cases.
+- That neither tending nor the boat stalls at the tension limit in a current of up to 1 m/s. This is
+  tried from drawn places on long lines, with every anchor sound, one spared, or one far dragged.
 - The boat's times and speed, and that `pay` and `haul` call it off.
-- That an anchor is named once it has really dragged 25 cm, and never before 5 cm, in drawn rivers.
+- That an anchor is named once it has really dragged 25 cm, and never before 5 cm. This is tried at
+  drawn stations and rivers, where no line is steep.
 - That each new datagram is carried out, and that a repeat gets the same answer. Drawn orders, repeats
   and delays from three senders are compared with a model, and so are ids that tie or start again.
 - That old senders are forgotten, so that `busy` ends. That takes over a minute, so it's in slow/,
