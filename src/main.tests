@@ -45,11 +45,14 @@ fn paid_out_and_on_drum(line: Line) -> (Int, Int) {
   (winch_numbers("paid_out_mm")[Int(line)], winch_numbers("on_drum_mm")[Int(line)])
 }
 
-// The winches that show `stopped_by` as `slipping`.
-fn held_back() -> List<Line> {
+// The winches whose status has this text in it.
+fn winches_showing(text: Str) -> List<Line> {
   winches = json.parse(poll("winches"))
-  Line.all.filter(line => winches.root().item(Int(line)).json().contains(`"stopped_by":"slipping"`))
+  Line.all.filter(line => winches.root().item(Int(line)).json().contains(text))
 }
+
+// The winches that show `stopped_by` as `slipping`.
+fn held_back() -> List<Line> { winches_showing(`"stopped_by":"slipping"`) }
 
 fn is_boat_in() -> Bool { not send("monitor", "1 status").contains("relaying") }
 
@@ -157,6 +160,49 @@ test "winches that are worked by hand keep to their limits" {
     expect winch_field(1, "overloaded") == "true"
     expect ask("a", "7 hold") == "ok" and poll("mode") == `"automatic"`
     expect ask("a", "8 stop") == "ok" and poll("mode") == `"manual"`
+  })
+}
+
+test "a haul replaces only that winch's order" {
+  with_paused_server(() => {
+    give("a", ["1 pay bow_bank 1000", "2 pay stern_bank 300", "3 advance 1"])
+    give("a", ["4 haul bow_bank 50", "5 advance 10"])
+    expect winch_numbers("paid_out_mm") == [21_869, 28_514, 22_140, 28_532]
+    expect not poll("hull").contains("station_mm")
+  })
+}
+
+test "a pay under way waits until the gangway is clear" {
+  with_paused_server(() => {
+    give("a", ["1 pay bow_bank 500", "2 advance 2", "3 gangway in_use", "4 advance 10"])
+    expect winch_numbers("paid_out_mm")[0] == 22_019
+    give("a", ["5 gangway clear", "6 advance 10"])
+    expect winch_numbers("paid_out_mm")[0] == 22_319
+  })
+}
+
+test "a pay isn't stopped though it overloads another line" {
+  with_paused_server(() => {
+    give("a", ["1 current 3000 0"])
+    skip(120)
+    expect winches_showing(`"overloaded":true`).is_empty()
+    expect winch_numbers("paid_out_mm")[0] == 21_229
+    give("a", ["2 pay bow_bank 12000"])
+    skip(130)
+    expect winch_numbers("paid_out_mm")[0] == 33_229 and winch_numbers("tension_n")[0] == 0
+    expect not winches_showing("stopped_by").has(:bow_bank)
+    expect winch_numbers("tension_n")[1] == 28_146
+    expect winches_showing(`"overloaded":true`) == [:bow_river]
+  })
+}
+
+test "the gangway can be in use off its landing, and then keeps the hull there" {
+  with_paused_server(() => {
+    give("a", ["1 move 0 3000", "2 advance 60", "3 gangway in_use"])
+    expect poll("gangway").ends_with(`"landed":false,"in_use":true}`)
+    expect ask("a", "4 move 0 0") == "gangway_in_use"
+    skip(60)
+    expect is_hull_near(3_000, within_mm: 0)
   })
 }
 
@@ -412,6 +458,38 @@ test "two short lines that the river has drawn tight bear no more than it puts o
   })
 }
 
+test "a winch that has run out shows that until it's next turned" {
+  with_paused_server(() => {
+    give("a", ["1 length bow_river 32600", "2 length stern_river 32600", "3 level 6000"])
+    skip(900)
+    expect is_hull_near(1_621, within_mm: 0, along_mm: 25)
+    expect poll("gangway").contains(`"landed":false`)
+    expect winch_numbers("tension_n").all(n => n <= 2_500)
+    expect winches_showing(`"stopped_by":"reserved_turns"`) == [:bow_river, :stern_river]
+    give("a", ["4 stop", "5 length bow_river 40000", "6 advance 10"])
+    expect winches_showing(`"stopped_by":"reserved_turns"`) == [:bow_river, :stern_river]
+    give("a", ["7 pay bow_river 10", "8 advance 1"])
+    expect winches_showing(`"stopped_by":"reserved_turns"`) == [:stern_river]
+  })
+}
+
+test "the boat waits while its line and the opposite one have both run out" {
+  set_time_limit(120s)
+  with_paused_server(() => {
+    give("a", ["1 holding bow_bank 1000", "2 holding stern_river 1000"])
+    give("a", ["3 haul bow_bank 4000", "4 haul stern_river 4000", "5 advance 50"])
+    give("a", ["6 holding bow_bank 30000", "7 holding stern_river 30000"])
+    give("a", ["8 length bow_bank 21819", "9 length stern_river 28532"])
+    give("a", ["10 move 0 0", "11 relay bow_bank"])
+    skip(1_200)
+    expect poll("relaying") == `"bow_bank"` and winches_showing(`"overloaded":true`).is_empty()
+    expect winches_showing(`"stopped_by":"reserved_turns"`) == [:bow_bank, :stern_river]
+    give("a", ["12 length bow_bank 40000"])
+    skip(300)
+    expect is_boat_in() and poll("slipping") == `["stern_river"]`
+  })
+}
+
 fn lengthen_every_line() {
   for i, line in Line.all { give("rigger", ["{i} length {line.name} 60000"]) }
 }
@@ -516,6 +594,16 @@ test "an overtaken command is stale, unless it halts the school" {
     expect ask("a", "7 gangway clear") == "stale" and ask("a", "9 gangway clear") == "stale"
     expect poll("gangway").ends_with(`"in_use":true}`) and poll("mode") == `"manual"`
     expect ask("a", "1 status") == "ok"
+  })
+}
+
+test "polls and mistakes use up no id, and a reset doesn't forget the sender" {
+  with_paused_server(() => {
+    give("a", ["900 ping", "901 status"])
+    expect ask("a", "902 sing") == "unknown_command"
+    expect ask("a", "903 level 7000") == "bad_argument"
+    expect ask("a", "5 reset") == "ok"
+    expect ask("a", "4 level 3000") == "stale" and ask("a", "6 level 3000") == "ok"
   })
 }
 
