@@ -122,7 +122,7 @@ cross-current can overload a line by itself, and then the winches may be unable 
 In a current of up to 1 m/s, tending pays a line out before it can stall at the tension limit.
 
 In src/, `hull` and `balance` have the physics, and `mooring` and `winch` enforce the limits.
-`tending` plans the turns, or `sparing` and `sharing` do while a line is spared. `reach` has the
+`planner` chooses between ordinary `tending` and `sparing`, which uses `sharing`. `reach` has the
 station give way to a short line, and `strain` keeps the lines from fighting. `anchor_watch` looks for
 slip, and `school` follows commands and works the `boat`. `protocol`, `status`, `senders` and
 `simulator` answer requests.

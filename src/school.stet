@@ -8,10 +8,9 @@ import ./mooring {
   has_same_tensions, hauls_are_within_limit, hauls_overload_no_line, leeway, overloads_no_line,
   stays_near,
 }
-import ./reach
+import ./planner { Plan }
 import ./river { Bearing, LevelMm, River, SpeedMmPerSecond, current_of }
 import ./site { Line, Vector, for_each_line, to_meters }
-import ./sparing
 import ./tending
 import ./winch { FullLengthMm, Limit, Turn, Winch, max_turn_per_order, max_turn_per_step }
 
@@ -303,22 +302,21 @@ fn School.tend(edit self, station: Vector) {
 
   goal = @berth() + station
   (readings, is_spared) = (@mooring.readings(), for_each_line(line => @is_spared(line)))
+  if @is_gangway_in_use() {
+    plan = planner.plan(readings, goal, is_spared, @held_line(), can_give_way: false)
 
-  // The station doesn't give way to a short line while people are on the gangway.
-  plan = if @is_gangway_in_use() {
-    sparing.plan(readings, goal, is_spared, @held_line())
+    // The plan can't see the slack in a line whose anchor has dragged, and so may let the hull sag.
+    limits = @mooring.turn_winches_near(plan.turns, goal)
+    @note_stops(plan, limits)
   } else {
-    reach.plan(readings, goal, is_spared, @held_line())
+    plan = planner.plan(readings, goal, is_spared, @held_line(), can_give_way: true)
+    limits = @mooring.turn_winches(plan.turns)
+    @note_stops(plan, limits)
   }
+}
 
-  // The plan can't see the slack in a line whose anchor has dragged, and so may let the hull sag.
-  limits = if @is_gangway_in_use() {
-    @mooring.turn_winches_near(plan.turns, goal)
-  } else {
-    @mooring.turn_winches(plan.turns)
-  }
-
-  for i, limit in limits { @stopped_by[i] = plan.held_by[i] else limit }
+fn School.note_stops(edit self, plan: Plan, limits: [Limit?; 4]) {
+  for i, limit in limits { @stopped_by[i] = plan.blocked_by[i] else limit }
 }
 
 // A winch that meets a limit drops the rest of its order.

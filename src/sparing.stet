@@ -1,10 +1,9 @@
-// Works out the winches' turns while some lines are spared, since their anchors are slipping.
-import ./anchor_watch
+// How the winches' turns are restricted while some lines are spared, since their anchors are
+// slipping.
 import ./mooring { Readings }
 import ./sharing { max_strain }
 import ./site { Line, Vector, for_each_line }
-import ./strain
-import ./tending { in_step, lengths_under, lookahead }
+import ./tending
 import ./winch { Limit, Turn, max_turn_per_step }
 
 // The station counts as kept while the hull is within this many meters of it.
@@ -16,64 +15,39 @@ const max_idle_pull = 100  // newtons
 const give_per_step_mm = 2
 const max_give_mm = 500
 
-// A winch is held by `slipping` if the station can't be kept without hauling its spared line, and
-// by `reserved_turns` if the station has given way to it.
-pub data Plan { turns: [Turn; 4], held_by: [Limit?; 4] = [none; 4] }
+// The lines as they are now, beside what the station would ask of them.
+pub type Sparing {
+  readings: Readings,
+  is_spared: [Bool; 4],
+  is_off_station: Bool,
+  station_tensions: [F64; 4],
+  station_changes: [Int; 4],  // the millimeters that each winch would pay out to be there
+}
 
-// Returns this step's turns, which bring the hull as near to `goal` as they can. The boat has hold
-// of the `held` line's anchor.
-pub fn plan(readings: Readings, goal: Vector, is_spared: [Bool; 4], held: Line?) -> Plan {
-  claim every i in 0..4 {
-    if is_spared[i] { result.turns[i] >= 0 }
+pub fn Sparing.new(
+  readings: Readings,
+  station: Vector,
+  is_spared: [Bool; 4],
+  station_tensions: [F64; 4],
+) -> Sparing {
+  Sparing {
+    readings,
+    is_spared,
+    is_off_station: (readings.position - station).length() > station_tolerance,
+    station_tensions,
+    station_changes: tending.changes_for(readings, station, station_tensions),
   }
+}
 
-  if is_spared == [false; 4] { return Plan { turns: tending.next_turns(readings, goal) } }
-
-  river = readings.river
-  slips = for_each_line(line => anchor_watch.chart_error(readings, line))
-  aim = site.move_toward(readings.position, goal, lookahead)
-  at_aim = lengths_under(sharing.tensions_for(aim, river, is_spared), aim, river, slips)
-  loads_at_goal = sharing.tensions_for(goal, river, is_spared)
-  at_goal = lengths_under(loads_at_goal, goal, river, slips)
-  turns = in_step(for_each_line(line => {
+// Returns as much of each change as its winch may make. The boat has hold of `held_line`'s anchor.
+pub fn Sparing.allowed_changes(self, wanted: [Int; 4], held_line: Line?) -> [Int; 4] {
+  for_each_line(line => {
     i = Int(line)
-    paid_out = readings.winches[i].paid_out_mm
-    wants = at_aim[i] - paid_out
 
     // The boat would tighten its line if that couldn't be paid out.
-    if line == held and wants > 0 { return wants }
-    allowed_change(wants, at_goal[i] - paid_out, readings.tensions[i], is_spared[i])
-  }))
-
-  is_under_way = turns.any(turn => turn.abs() == max_turn_per_step)
-  is_off_station = (readings.position - goal).length() > station_tolerance
-  var plan = Plan { turns }
-  for i, line in Line.all {
-    if not (is_spared[i] and is_off_station) { continue }
-    excess = readings.winches[i].paid_out_mm - at_goal[i]
-
-    // A line that would bear nothing at the station is still needed to tow the hull there, if
-    // nothing else will. That shows once the other winches have slowed down.
-    is_needed = loads_at_goal[i] >= 1.0 or not is_under_way
-    if excess > max_turn_per_step and is_needed { plan.held_by[i] = :slipping }
-    if has_stalled(readings, turns) and excess < max_give_mm and is_pulled_against(readings, line) {
-      plan.turns[i] = max(turns[i], give_per_step_mm)
-    }
-  }
-
-  plan.turns = strain.eased(plan.turns, readings, [strain.ceiling(river.current); 4])
-  plan
-}
-
-// Whether every winch has slowed down, or else run out of line.
-pub fn has_stalled(readings: Readings, turns: [Turn; 4]) -> Bool {
-  every i, turn in turns {
-    turn.abs() < max_turn_per_step or readings.winches[i].limit_on(turn) is not none
-  }
-}
-
-fn is_pulled_against(readings: Readings, line: Line) -> Bool {
-  min(readings.tensions[Int(line)], readings.tensions[Int(line.opposite())]) > max_idle_pull
+    if line == held_line and wanted[i] > 0 { return wanted[i] }
+    allowed_change(wanted[i], @station_changes[i], @readings.tensions[i], @is_spared[i])
+  })
 }
 
 // How much of the change that it `wants` a winch may make, given the change that the station
@@ -88,3 +62,35 @@ fn allowed_change(wants: Int, needs: Int, tension: Int, is_spared: Bool) -> Int 
   if is_spared { return 0 }
   if F64(tension) < max_strain { wants } else { max(wants, min(needs, 0)) }
 }
+
+// Returns the turns, with a little paid out on each spared line that its opposite has drawn tight.
+pub fn Sparing.with_give(self, turns: [Turn; 4]) -> [Turn; 4] {
+  for_each_line<Turn>(line => {
+    turn = turns[Int(line)]
+    if @should_give(line) { max(turn, give_per_step_mm) } else { turn }
+  })
+}
+
+fn Sparing.should_give(self, line: Line) -> Bool {
+  pull = min(@readings.tensions[Int(line)], @readings.tensions[Int(line.opposite())])
+  @is_spared[Int(line)]
+    and @is_off_station
+    and @excess_mm(line) < max_give_mm
+    and pull > max_idle_pull
+}
+
+// Says which winches would have to haul a spared line to keep the station.
+pub fn Sparing.blocked_by(self, turns: [Turn; 4]) -> [Limit?; 4] {
+  is_under_way = turns.any(turn => turn.abs() == max_turn_per_step)
+  for_each_line<Limit?>(line => {
+    if not (@is_spared[Int(line)] and @is_off_station) { return none }
+
+    // A line that would bear nothing at the station is still needed to tow the hull there, if
+    // nothing else will. That shows once the other winches have slowed down.
+    is_needed = @station_tensions[Int(line)] >= 1.0 or not is_under_way
+    if @excess_mm(line) > max_turn_per_step and is_needed { :slipping } else { none }
+  })
+}
+
+// How much too long the line is for the station.
+fn Sparing.excess_mm(self, line: Line) -> Int { -@station_changes[Int(line)] }

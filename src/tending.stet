@@ -1,5 +1,5 @@
-// Works out which lines to pay out or take in. It only proposes turns, and the mooring decides
-// whether they're safe.
+// Ordinary tending: the tensions that hold the hull in a place, the lengths of line that bear them,
+// and the turns that get there.
 import ./anchor_watch
 import ./balance
 import ./hull
@@ -12,10 +12,7 @@ import ./winch { Turn, max_turn_per_step }
 // No line is left with less than this, in newtons, so none is slack when the current swings.
 pub const pretension = 2_000.0
 
-const near_limit = F64(tension_limit) - 1_000.0
-
-// The winches aim only this many meters ahead, which keeps the lines taut all through a long move.
-pub const lookahead = 0.25
+pub const near_limit = F64(tension_limit) - 1_000.0
 
 // In newtons a meter. See `shared_tensions`.
 const spring_stiffness = 10_000.0
@@ -69,9 +66,9 @@ fn spring_tension(direction: Vector, give: Vector, least: F64) -> F64 {
   max(least, -spring_stiffness * give.dot(direction))
 }
 
-// The millimeters of line that hold the hull at `position`, if the anchors have slipped this far.
-pub fn lengths_for(position: Vector, river: River, slips: [F64; 4] = [0.0; 4]) -> [Int; 4] {
-  lengths_under(workable_tensions(position, river), position, river, slips)
+// The millimeters of line that hold the hull at `position`, if no anchor has moved.
+pub fn lengths_for(position: Vector, river: River) -> [Int; 4] {
+  lengths_under(workable_tensions(position, river), position, river, [0.0; 4])
 }
 
 // The millimeters of line that bear these tensions when the hull is at `position`.
@@ -87,27 +84,21 @@ pub fn lengths_under(
   })
 }
 
-// Returns this step's turns, which bring the hull toward `goal` or keep it there.
-pub fn next_turns(readings: Readings, goal: Vector) -> [Turn; 4] {
-  ceiling = strain.ceiling(readings.river.current)
-
-  // Slack is taken up first. Easing the loaded lines any sooner would let the hull sag away, so
-  // they only give enough to keep off the tension limit.
-  take_ups =
-    for_each_line<Turn>(line => if has_slack(readings, line) { -max_turn_per_step } else { 0 })
-  if take_ups != [0; 4] {
-    return strain.eased(take_ups, readings, [max(ceiling, near_limit); 4])
-  }
-
+// The millimeters that each winch would have to pay out, to bear these tensions at `position`.
+pub fn changes_for(readings: Readings, position: Vector, tensions: [F64; 4]) -> [Int; 4] {
   slips = for_each_line(line => anchor_watch.chart_error(readings, line))
-  lengths = lengths_for(site.move_toward(readings.position, goal, lookahead), readings.river, slips)
-  changes = for_each_line(line => lengths[Int(line)] - readings.winches[Int(line)].paid_out_mm)
-  strain.eased(in_step(changes), readings, [ceiling; 4])
+  lengths = lengths_under(tensions, position, readings.river, slips)
+  for_each_line(line => lengths[Int(line)] - readings.winches[Int(line)].paid_out_mm)
+}
+
+// The turns that haul in each slack line, and leave the others.
+pub fn take_ups(readings: Readings) -> [Turn; 4] {
+  for_each_line<Turn>(line => if has_slack(readings, line) { -max_turn_per_step } else { 0 })
 }
 
 // Tension alone can't tell, since it takes none to tow the hull through still water. Nor can length
 // alone, since an anchor may have dragged away from the hull.
-fn has_slack(readings: Readings, line: Line) -> Bool {
+pub fn has_slack(readings: Readings, line: Line) -> Bool {
   if readings.tensions[Int(line)] > 0 { return false }
   span = line.span(line.charted_anchor(), readings.position, readings.river.level).length()
   readings.winches[Int(line)].paid_out_mm - site.to_mm(span) > max_turn_per_step
