@@ -123,7 +123,7 @@ In a current of up to 1 m/s, tending pays a line out before it can stall at the 
 
 In src/, `hull` and `balance` have the physics, and `mooring` and `winch` enforce the limits.
 `planner` chooses between ordinary `tending` and `sparing`, which uses `sharing`. `reach` has the
-station give way to a short line, and `strain` keeps the lines from fighting. `anchor_watch` looks for
+station give way to a short line, and `strain` has tending's limits on tension. `anchor_watch` looks for
 slip, and `school` follows commands and works the `boat`. `protocol`, `status`, `senders` and
 `simulator` answer requests.
 

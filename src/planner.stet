@@ -97,10 +97,7 @@ fn Planner.changes_toward(self, readings: Readings, goal: Vector) -> [Int; 4] {
 fn Planner.ceiling(self, river: River) -> F64 {
   match self {
     :ordinary | :sparing(_) => strain.ceiling(river.current)
-
-    // Easing the loaded lines while others are slack would let the hull sag away, so they only give
-    // enough to keep off the tension limit.
-    :taking_up_slack => max(strain.ceiling(river.current), tending.near_limit)
+    :taking_up_slack => strain.slack_ceiling(river.current)
   }
 }
 

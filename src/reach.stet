@@ -3,10 +3,8 @@ import ./anchor_watch
 import ./hull { Rigging }
 import ./mooring { Readings }
 import ./site { Line, Vector, for_each_line }
+import ./strain { short_line_margin }
 import ./winch { max_turn_per_step, reserve_mm }
-
-// The most, in newtons, that the other winches add to the usual load on a line that has run out.
-const max_extra_load = 300.0
 
 // Slack hides how far an anchor has dragged, so its line may reach farther than it seems to. The
 // hull feels its way by this many meters at a time.
@@ -42,7 +40,7 @@ pub fn Reach.blocks(self, line: Line, has_arrived: Bool) -> Bool {
 // A line that has run out can't ease itself. So whatever extra load it bears, the others give up,
 // down to about their usual tensions. That matters when a spared line keeps the hull out of place.
 pub fn Reach.bearable_tensions(self) -> [F64; 4] {
-  allowed = for_each_line(line => @usual[Int(line)] + max_extra_load)
+  allowed = for_each_line(line => @usual[Int(line)] + short_line_margin)
   var excess = -F64.infinity()
   for i, line in Line.all {
     excess = max(excess, least_tension(@readings, line) - allowed[i])

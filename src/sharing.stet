@@ -3,16 +3,11 @@ import ./balance
 import ./hull
 import ./river { River }
 import ./site { Line, Vector, for_each_line }
-import ./strain
-import ./tending { pretension }
-
-// The most, in newtons, that keeping other lines taut may add to a spared line's load.
-const max_extra_load = 250.0
+import ./strain { max_strain, pretension, spared_line_margin }
 
 // Two lines may pull harder than `pretension` if that unloads a spared line. The harder they pull,
 // the more each newton has to take off: a tenth of a newton at 3 kN, and a fifth at 6 kN.
 const strain_per_relief = 30_000.0
-pub const max_strain = 8_000.0
 
 type Sharing { directions: [Vector; 4], current: Vector, is_spared: [Bool; 4] }
 
@@ -75,7 +70,7 @@ fn Sharing.is_under_ceiling(self, bracing: F64) -> Bool {
 fn Sharing.adds_little(self, needs: [F64; 4], bracing: F64) -> Bool {
   tensions = @tensions(bracing)
   every i, need in needs {
-    not @is_spared[i] or tensions[i] <= need + min(need, max_extra_load)
+    not @is_spared[i] or tensions[i] <= need + min(need, spared_line_margin)
   }
 }
 

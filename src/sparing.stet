@@ -1,8 +1,8 @@
 // How the winches' turns are restricted while some lines are spared, since their anchors are
 // slipping.
 import ./mooring { Readings }
-import ./sharing { max_strain }
 import ./site { Line, Vector, for_each_line }
+import ./strain { max_strain }
 import ./tending
 import ./winch { Limit, Turn, max_turn_per_step }
 

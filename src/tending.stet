@@ -3,16 +3,11 @@
 import ./anchor_watch
 import ./balance
 import ./hull
-import ./mooring { Readings, tension_limit }
+import ./mooring { Readings }
 import ./river { River }
 import ./site { Line, Vector, for_each_line }
-import ./strain
+import ./strain { pretension }
 import ./winch { Turn, max_turn_per_step }
-
-// No line is left with less than this, in newtons, so none is slack when the current swings.
-pub const pretension = 2_000.0
-
-pub const near_limit = F64(tension_limit) - 1_000.0
 
 // In newtons a meter. See `shared_tensions`.
 const spring_stiffness = 10_000.0
@@ -22,23 +17,22 @@ const tether_stiffness = 1.0
 const max_imbalance = 100.0
 
 // Long lines can let the hull out from among its anchors, where all four pull the same way. Near
-// that edge, two pull almost straight against each other, and would stall at the tension limit. So
-// there the pretension is given up. If the current sets back in, no line needs any tension at all.
+// that edge, two pull almost straight against each other, and the pretension would take them over
+// the ceiling. So there it's given up. If the current sets back in, no line needs any tension.
 pub fn workable_tensions(position: Vector, river: River) -> [F64; 4] {
   if shared_tensions(position, river, pretension) is some(taut) {
-    if is_within_limit(taut) or can_be_taut(position, river.level) { return taut }
+    // A strong current lifts the ceiling past the tension limit, so being under it isn't enough. A
+    // plan that the winches can haul to is kept, even in a place that wouldn't allow it in still
+    // water. One that they can't is kept only if that's the current's fault, and not the place's.
+    if strain.is_within_limit(taut) or can_be_taut(position, river.level) { return taut }
   }
 
   shared_tensions(position, river, 0.0) else [0.0; 4]
 }
 
-// Whether the place allows the pretension, whatever the current may add.
+// Whether the place allows the pretension in still water.
 fn can_be_taut(position: Vector, level: F64) -> Bool {
   shared_tensions(position, River { level, current: Vector.zero() }, pretension) is not none
-}
-
-fn is_within_limit(tensions: [F64; 4]) -> Bool {
-  tensions.all(tension => tension <= F64(tension_limit))
 }
 
 // Returns the most even tensions (by the least sum of squares) that hold the hull at `position`,
