@@ -1,7 +1,7 @@
 // Detects a dragging anchor from the instruments and the chart alone.
 import ./hull { Rigging }
 import ./mooring { Readings }
-import ./site { Line, Vector, for_each_line }
+import ./site { Line, Vector, charted_anchors }
 
 // In meters. A small slip counts only if the hull is out of place too. A large one always does,
 // since anchors that drag against each other can leave the hull where it's expected.
@@ -14,7 +14,7 @@ const rounding_error = 0.001  // meters
 // Where the hull would rest, on these lengths of line, if every anchor were where it was laid.
 pub fn expected_position(readings: Readings) -> Vector {
   charted = Rigging {
-    anchors: for_each_line(line => line.charted_anchor()),
+    anchors: charted_anchors,
     lengths: mooring.lengths_paid_out(readings.winches),
   }
 
@@ -34,8 +34,7 @@ pub fn chart_error(readings: Readings, line: Line) -> F64 {
 }
 
 fn shortfall(readings: Readings, line: Line) -> F64 {
-  span = line.span(line.charted_anchor(), readings.position, readings.river.level).length()
-  span - readings.stretched_length(line)
+  line.charted_distance(readings.position, readings.river.level) - readings.stretched_length(line)
 }
 
 pub fn slipping_anchors(readings: Readings) -> List<Line> {

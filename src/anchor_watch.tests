@@ -1,4 +1,5 @@
 import ./river { Bearing, LevelMm, River, SpeedMmPerSecond, current_of }
+import ./site { for_each_line }
 import ./winch { Winch }
 
 type LengthMm = Int where 15_000 <= it <= 56_000

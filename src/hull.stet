@@ -2,7 +2,7 @@
 // spring that can pull but can't push.
 import ./balance
 import ./river { River }
-import ./site { Line, Vector }
+import ./site { Line, Vector, for_each_line }
 
 // The tension that would double a line's length.
 const line_stiffness = 400_000.0
@@ -34,6 +34,11 @@ pub fn drag(current: Vector) -> Vector {
 pub fn pull_direction(line: Line, anchor: Vector, position: Vector, level: F64) -> Vector {
   direction = line.span(anchor, position, level).normalize_or_zero()
   Vector { x: direction.x, y: direction.y }
+}
+
+// Each line's `pull_direction`, if its anchor is where it was laid.
+pub fn charted_directions(position: Vector, level: F64) -> [Vector; 4] {
+  for_each_line(line => pull_direction(line, line.charted_anchor(), position, level))
 }
 
 pub fn Rigging.tension(self, line: Line, position: Vector, level: F64) -> F64 {

@@ -5,9 +5,7 @@ type LengthMm = Int where 15_000 <= it <= 56_000
 const berth = Vector { x: 0.0, y: 12.0 }
 const still_water = River { level: 3.5, current: Vector.zero() }
 
-fn rigging_of(lengths: [F64; 4]) -> Rigging {
-  Rigging { anchors: site.for_each_line(line => line.charted_anchor()), lengths }
-}
+fn rigging_of(lengths: [F64; 4]) -> Rigging { Rigging { anchors: site.charted_anchors, lengths } }
 
 test "a line pulls in proportion to its stretch, and a slack one doesn't push" {
   // From here the bank line at the bow is level, and spans 16 m by 12 m.
@@ -44,7 +42,7 @@ test "the forces cancel where the hull rests" (
   speed: SpeedMmPerSecond,
   bearing: Bearing,
 ) {
-  rigging = rigging_of(site.for_each_line(line => site.to_meters(lengths[Int(line)])))
+  rigging = rigging_of(for_each_line(line => site.to_meters(lengths[Int(line)])))
   water = River { level: site.to_meters(level), current: current_of(speed, bearing) }
   expect rigging.net_force(rigging.settle(berth, water), water).length() < 1.0
 }

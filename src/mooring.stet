@@ -2,7 +2,7 @@
 // the tension limit whatever it's asked to do.
 import ./hull { Rigging }
 import ./river { River }
-import ./site { Line, Vector, for_each_line }
+import ./site { Line, Vector, charted_anchors, for_each_line }
 import ./winch { FullLengthMm, Limit, Turn, Winch }
 
 pub const tension_limit = 20_000  // newtons
@@ -42,9 +42,8 @@ pub fn Readings.stretched_length(self, line: Line) -> F64 {
 }
 
 pub fn Mooring.new(river: River, position: Vector, winches: [Winch; 4]) -> Mooring {
-  anchors = for_each_line(line => line.charted_anchor())
-  resting_position = rigging_of(anchors, winches).settle(position, river)
-  Mooring { river, position: resting_position, winches, anchors }
+  resting_position = rigging_of(charted_anchors, winches).settle(position, river)
+  Mooring { river, position: resting_position, winches, anchors: charted_anchors }
 }
 
 pub fn lengths_paid_out(winches: [Winch; 4]) -> [F64; 4] {

@@ -2,7 +2,7 @@
 import ./anchor_watch
 import ./hull { Rigging }
 import ./mooring { Readings }
-import ./site { Line, Vector, for_each_line }
+import ./site { Line, Vector, charted_anchors, for_each_line }
 import ./strain { short_line_margin }
 import ./winch { max_turn_per_step, reserve_mm }
 
@@ -67,7 +67,7 @@ fn tethers_at(readings: Readings, tensions: [F64; 4]) -> Rigging {
     hull.stretched_length(usable_length(readings, line), tensions[i]) + slip + hidden_slip
   })
 
-  Rigging { anchors: for_each_line(line => line.charted_anchor()), lengths }
+  Rigging { anchors: charted_anchors, lengths }
 }
 
 fn usable_length(readings: Readings, line: Line) -> F64 {

@@ -14,8 +14,7 @@ type Sharing { directions: [Vector; 4], current: Vector, is_spared: [Bool; 4] }
 // Returns the tensions that hold the hull at `position`. A spared line and the one opposite it bear
 // only what they must, since any more on either would come onto the spared line.
 pub fn tensions_for(position: Vector, river: River, is_spared: [Bool; 4]) -> [F64; 4] {
-  directions =
-    for_each_line(line => hull.pull_direction(line, line.charted_anchor(), position, river.level))
+  directions = hull.charted_directions(position, river.level)
   sharing = Sharing { directions, current: river.current, is_spared }
 
   // At the very edge of the anchors, the current alone can need more than the ceiling.

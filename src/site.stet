@@ -30,10 +30,17 @@ pub fn Line.opposite(self) -> Line {
 // Where the anchor was laid.
 pub fn Line.charted_anchor(self) -> Vector { Vector { x: @anchor_x, y: @anchor_y } }
 
+pub const charted_anchors = for_each_line(line => line.charted_anchor())
+
 // The way from the line's fairlead to its anchor, for a hull at `position` on water at `level`.
 pub fn Line.span(self, anchor: Vector, position: Vector, level: F64) -> Vec3<F64> {
   fairlead = position + Vector { x: @fairlead_x, y: @fairlead_y }
   Vec3.of(anchor - fairlead, @anchor_z - (level + deck_above_water))
+}
+
+// How far the line's fairlead is from where its anchor was laid.
+pub fn Line.charted_distance(self, position: Vector, level: F64) -> F64 {
+  @span(@charted_anchor(), position, level).length()
 }
 
 // Makes a value for each line, which is then found at `Int(line)`.

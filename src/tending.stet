@@ -40,8 +40,7 @@ fn can_be_taut(position: Vector, level: F64) -> Bool {
 // way, so this finds how far those would give. A faint tether keeps that finite where no tensions
 // can hold the hull, and then this returns none. So it does if they would be over the ceiling.
 fn shared_tensions(position: Vector, river: River, least: F64) -> [F64; 4]? {
-  directions =
-    for_each_line(line => hull.pull_direction(line, line.charted_anchor(), position, river.level))
+  directions = hull.charted_directions(position, river.level)
   rest = balance.find_rest(Vector.zero(), give => {
     var force = hull.drag(river.current) - give.scale(tether_stiffness)
     for direction in directions {
@@ -73,8 +72,8 @@ pub fn lengths_under(
   slips: [F64; 4],
 ) -> [Int; 4] {
   for_each_line(line => {
-    span = line.span(line.charted_anchor(), position, river.level).length()
-    site.to_mm(hull.unstretched_length(span - slips[Int(line)], tensions[Int(line)]))
+    distance = line.charted_distance(position, river.level)
+    site.to_mm(hull.unstretched_length(distance - slips[Int(line)], tensions[Int(line)]))
   })
 }
 
@@ -94,8 +93,8 @@ pub fn take_ups(readings: Readings) -> [Turn; 4] {
 // alone, since an anchor may have dragged away from the hull.
 pub fn has_slack(readings: Readings, line: Line) -> Bool {
   if readings.tensions[Int(line)] > 0 { return false }
-  span = line.span(line.charted_anchor(), readings.position, readings.river.level).length()
-  readings.winches[Int(line)].paid_out_mm - site.to_mm(span) > max_turn_per_step
+  distance = line.charted_distance(readings.position, readings.river.level)
+  readings.winches[Int(line)].paid_out_mm - site.to_mm(distance) > max_turn_per_step
 }
 
 // Slows all four winches alike, so that none runs ahead and fights the others.
