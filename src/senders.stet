@@ -13,16 +13,25 @@ data Latest { attempt: Attempt, outcome: Outcome }
 // The id of a command that was carried out, and when.
 data Mark { id: Int, time: MonotonicTime }
 
+// A sender's `gangway in_use`s, since a minute last passed without one. The last of them needn't
+// have had the highest id.
+data Boardings { highest_id: Int, last_time: MonotonicTime }
+
 // Each part has a minute of its own, since a late `stop` or `gangway in_use` is carried out after
 // the latest change.
 data Record {
   latest: Latest,
   last_stop: Mark? = none,
-  last_start: Mark? = none,  // a `move`, `hold`, `relay` or `reset`, which starts automatic tending
-
-  // The time of the last `gangway in_use`, with the highest id since a minute passed without one.
-  last_boarding: Mark? = none,
+  last_tending_order: Mark? = none,  // a `move`, `hold`, `relay` or `reset`
+  boardings: Boardings? = none,
 }
+
+// How a command or an `advance` compares with the latest that's remembered of its sender.
+pub type Standing =
+  | new
+  | repeat(first_outcome: Outcome)
+  | out_of_order
+  | no_room  // Its sender is unknown, and no more can be remembered.
 
 pub type Senders { records: Table<net.Peer, Record> = Table(), last_sweep: MonotonicTime? = none }
 
@@ -74,49 +83,52 @@ pub proof fn stays_in_order(senders: Senders, now: MonotonicTime, later: Monoton
 spec fn Record.is_in_order(self, now: MonotonicTime) -> Bool {
   @latest.attempt.time <= now
     and (if @last_stop is some(stop) { stop.time <= now })
-    and (if @last_boarding is some(boarding) { boarding.time <= now })
-    and if @last_start is some(start) {
-      start.time <= @latest.attempt.time
-        and (start.id <= @latest.attempt.id or now - start.time >= 60s)
+    and (if @boardings is some(boardings) { boardings.last_time <= now })
+    and if @last_tending_order is some(order) {
+      order.time <= @latest.attempt.time
+        and (order.id <= @latest.attempt.id or now - order.time >= 60s)
     }
 }
 
-fn Latest.is_recent(self, now: MonotonicTime) -> Bool { now - @attempt.time < memory_time }
+fn is_recent(time: MonotonicTime, now: MonotonicTime) -> Bool { now - time < memory_time }
 
-fn Mark.is_recent(self, now: MonotonicTime) -> Bool { now - @time < memory_time }
-
-// The last start is left out, since it's never newer than the latest change.
-fn Record.is_recent(self, now: MonotonicTime) -> Bool {
-  @latest.is_recent(now)
-    or (@last_stop is some(stop) and stop.is_recent(now))
+// The last tending order is left out, since it's never newer than the latest change.
+fn Record.has_anything_recent(self, now: MonotonicTime) -> Bool {
+  is_recent(@latest.attempt.time, now)
+    or (@last_stop is some(stop) and is_recent(stop.time, now))
     or @boarding_id(now) is not none
 }
 
 // The id that a `gangway clear` has to be above, if there's been a `gangway in_use` this minute.
 fn Record.boarding_id(self, now: MonotonicTime) -> Int? {
-  if @last_boarding is some(mark) and mark.is_recent(now) { mark.id } else { none }
+  boardings = try @boardings
+  if is_recent(boardings.last_time, now) { boardings.highest_id } else { none }
 }
 
-// Returns the answer to an attempt that's old or can't be remembered, or none if it's new.
-pub fn Senders.screen(self, attempt: Attempt) -> Outcome? {
+pub fn Senders.classify_change(self, attempt: Attempt) -> Standing {
   latest = @records.get(attempt.sender)?.latest else {
-    return if @records.size() < max_senders { none } else { :busy }
+    return if @records.size() < max_senders { :new } else { :no_room }
   }
 
-  if attempt.id > latest.attempt.id or not latest.is_recent(attempt.time) { return none }
+  if attempt.id > latest.attempt.id or not is_recent(latest.attempt.time, attempt.time) {
+    return :new
+  }
+
   is_repeat = attempt.id == latest.attempt.id and attempt.change == latest.attempt.change
-  if is_repeat { latest.outcome } else { :stale }
+  if is_repeat { :repeat(latest.outcome) } else { :out_of_order }
 }
 
 // Whether a stop's sender has had it or a later one carried out already, or has taken it back.
-pub fn Senders.is_spent(self, stop: Attempt) -> Bool {
+pub fn Senders.is_stop_spent(self, stop: Attempt) -> Bool {
   record = @records.get(stop.sender) else return false
-  (record.last_stop is some(mark) and mark.is_recent(stop.time) and mark.id >= stop.id)
-    or (record.last_start is some(mark) and mark.is_recent(stop.time) and mark.id > stop.id)
+  (record.last_stop is some(mark) and is_recent(mark.time, stop.time) and mark.id >= stop.id)
+    or (record.last_tending_order is some(mark)
+      and is_recent(mark.time, stop.time)
+      and mark.id > stop.id)
 }
 
 // Whether a `gangway clear` is no newer than a `gangway in_use` that its sender has had obeyed.
-pub fn Senders.is_overruled(self, clear: Attempt) -> Bool {
+pub fn Senders.is_clear_overruled(self, clear: Attempt) -> Bool {
   record = @records.get(clear.sender) else return false
   record.boarding_id(clear.time) is some(id) and id >= clear.id
 }
@@ -132,10 +144,10 @@ pub fn Senders.mark_carried_out(edit self, attempt: Attempt) {
   mark = Mark { id: attempt.id, time: attempt.time }
   match attempt.change {
     :command(:stop) => record.last_stop = mark
-    :command(:move(_, _) | :hold | :relay(_) | :reset) => record.last_start = mark
+    :command(:move(_, _) | :hold | :relay(_) | :reset) => record.last_tending_order = mark
     :command(:gangway_in_use) => {
-      highest = max(mark.id, record.boarding_id(mark.time) else mark.id)
-      record.last_boarding = Mark { ..mark, id: highest }
+      highest_id = max(attempt.id, record.boarding_id(attempt.time) else attempt.id)
+      record.boardings = Boardings { highest_id, last_time: attempt.time }
     }
     else => {}
   }
@@ -147,18 +159,18 @@ pub fn Senders.forget_old(edit self, now: MonotonicTime) {
   claim if (old self).is_in_order(now) {
     @is_in_order(now) and every attempt: Attempt {
       if attempt.time >= now {
-        @is_spent(attempt) == (old self).is_spent(attempt)
-          and @is_overruled(attempt) == (old self).is_overruled(attempt)
+        @is_stop_spent(attempt) == (old self).is_stop_spent(attempt)
+          and @is_clear_overruled(attempt) == (old self).is_clear_overruled(attempt)
           and @is_new(attempt) == (old self).is_new(attempt)
       }
     }
   }
 
-  if @last_sweep is some(time) and now - time < memory_time { return }
+  if @last_sweep is some(time) and is_recent(time, now) { return }
 
   // A proof can't see which rows `retain` keeps.
   for sender in @records.keys() {
-    if @records.get(sender) is some(record) and not record.is_recent(now) {
+    if @records.get(sender) is some(record) and not record.has_anything_recent(now) {
       @records.remove(sender)
     }
   }

@@ -3,7 +3,7 @@ import net
 import shared_state { SharedState, Visitor }
 import ./protocol { Change, Outcome, Request }
 import ./school { Command, School, is_safe_command, is_safe_run }
-import ./senders { Attempt, Senders, forgets_nothing_recent }
+import ./senders { Attempt, Senders, Standing, forgets_nothing_recent }
 import ./status { status_of }
 
 pub shared port Shared = SharedState<Simulator>
@@ -20,8 +20,8 @@ spec fn is_safe_change(before: School, after: School) -> Bool {
 
 pub fn Simulator.new() -> Simulator {
   claim every now: MonotonicTime { result.senders.is_in_order(now) }
-  claim every stop: Attempt { not result.senders.is_spent(stop) }
-  claim every clear: Attempt { not result.senders.is_overruled(clear) }
+  claim every stop: Attempt { not result.senders.is_stop_spent(stop) }
+  claim every clear: Attempt { not result.senders.is_clear_overruled(clear) }
 
   Simulator { school: School(), senders: Senders() }
 }
@@ -94,7 +94,7 @@ spec fn acts_at_most_once(before: Simulator, attempt: Attempt, after: Simulator)
 spec fn brakes_unless_spent(before: Simulator, attempt: Attempt, after: Simulator) -> Bool {
   if attempt.change is not :command(:stop) { return true }
   if not before.senders.is_in_order(attempt.time) { return true }
-  if before.senders.is_spent(attempt) { return identical(after.school, before.school) }
+  if before.senders.is_stop_spent(attempt) { return identical(after.school, before.school) }
   after.school.orders is :manual(turns) and turns == [0; 4] and after.school.boat is none
 }
 
@@ -105,8 +105,8 @@ spec fn spends_the_right_stops(before: Simulator, attempt: Attempt, after: Simul
   is_remembered = not after.senders.has_no_room_for(attempt.sender)
   after.senders.is_in_order(attempt.time) and every stop: Attempt {
     if stop.time >= attempt.time {
-      after.senders.is_spent(stop)
-        == (before.senders.is_spent(stop) or (is_remembered and spends(before, attempt, stop)))
+      after.senders.is_stop_spent(stop)
+        == (before.senders.is_stop_spent(stop) or (is_remembered and spends(before, attempt, stop)))
     }
   }
 }
@@ -117,7 +117,7 @@ spec fn spends(before: Simulator, attempt: Attempt, stop: Attempt) -> Bool {
   if stop.sender != attempt.sender or not attempt.is_within_a_minute(stop.time) { return false }
   is_later = before.senders.is_new(attempt) and stop.id < attempt.id
   match attempt.change {
-    :command(:stop) => not before.senders.is_spent(attempt) and stop.id <= attempt.id
+    :command(:stop) => not before.senders.is_stop_spent(attempt) and stop.id <= attempt.id
     :command(:hold) => is_later
     :command(:move(_, _) | :reset) => is_later and not before.school.is_gangway_in_use()
     :command(:relay(line)) =>
@@ -130,7 +130,7 @@ spec fn spends(before: Simulator, attempt: Attempt, stop: Attempt) -> Bool {
 spec fn clears_unless_overruled(before: Simulator, attempt: Attempt, after: Simulator) -> Bool {
   if attempt.change is not :command(:gangway_clear) { return true }
   if not before.senders.is_in_order(attempt.time) { return true }
-  if before.senders.is_overruled(attempt) { return identical(after.school, before.school) }
+  if before.senders.is_clear_overruled(attempt) { return identical(after.school, before.school) }
   if not before.senders.is_new(attempt) or after.senders.has_no_room_for(attempt.sender) {
     return true
   }
@@ -146,17 +146,18 @@ spec fn overrules_the_right_clears(before: Simulator, attempt: Attempt, after: S
     and not after.senders.has_no_room_for(attempt.sender)
   every clear: Attempt {
     if clear.time >= attempt.time {
-      after.senders.is_overruled(clear)
+      after.senders.is_clear_overruled(clear)
         == if is_boarding and clear.sender == attempt.sender {
-          was_overruled = before.senders.is_overruled(Attempt { ..clear, time: attempt.time })
+          was_overruled = before.senders.is_clear_overruled(Attempt { ..clear, time: attempt.time })
           attempt.is_within_a_minute(clear.time) and (clear.id <= attempt.id or was_overruled)
         } else {
-          before.senders.is_overruled(clear)
+          before.senders.is_clear_overruled(clear)
         }
     }
   }
 }
 
+// Carries out a command or an `advance`, unless it's a repeat or has come too late.
 fn Simulator.apply_once(edit self, attempt: Attempt) -> Outcome {
   claim brakes_unless_spent(old self, attempt, self)
   claim spends_the_right_stops(old self, attempt, self)
@@ -165,21 +166,30 @@ fn Simulator.apply_once(edit self, attempt: Attempt) -> Outcome {
   claim if attempt.change is :command(:gangway_in_use) { @school.is_gangway_in_use() }
 
   @senders.forget_old(attempt.time)
-  screened = @senders.screen(attempt)
+  standing = @senders.classify_change(attempt)
 
   // It's safer to halt for an old message than to ignore one that was only overtaken.
   is_obeyed = match attempt.change {
-    :command(:stop) => not @senders.is_spent(attempt)
+    :command(:stop) => not @senders.is_stop_spent(attempt)
     :command(:gangway_in_use) => true
-    :command(:gangway_clear) => screened is none and not @senders.is_overruled(attempt)
-    else => screened is none
+    :command(:gangway_clear) => standing is :new and not @senders.is_clear_overruled(attempt)
+    else => standing is :new
   }
 
-  if not is_obeyed { return screened else :stale }
+  if not is_obeyed { return answer_if_ignored(standing) }
   outcome = @apply(attempt.change)
-  if screened is none { @senders.remember(attempt, outcome) }
+  if standing is :new { @senders.remember(attempt, outcome) }
   if outcome is :done { @senders.mark_carried_out(attempt) }
   outcome
+}
+
+// A change that's new is ignored only if it's a spent `stop` or an overruled `gangway clear`.
+fn answer_if_ignored(standing: Standing) -> Outcome {
+  match standing {
+    :repeat(first_outcome) => first_outcome
+    :new | :out_of_order => :stale
+    :no_room => :busy
+  }
 }
 
 fn Simulator.apply(edit self, change: Change) -> Outcome {
