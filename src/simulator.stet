@@ -12,12 +12,6 @@ pub type Simulator { school: School, senders: Senders }
   // The school changes only by commands and steps that keep the interlock and the tension limit.
   claim every method { is_safe_change(old @school, @school) }
 
-spec fn is_safe_change(before: School, after: School) -> Bool {
-  identical(after, before)
-    or any command: Command { is_safe_command(before, command, after) }
-    or any steps: Int { is_safe_run(before, after, steps) }
-}
-
 pub fn Simulator.new() -> Simulator {
   claim every now: MonotonicTime { result.senders.is_in_order(now) }
   claim every stop: Attempt { not result.senders.is_stop_spent(stop) }
@@ -76,6 +70,73 @@ pub fn Simulator.answer(edit self, sender: net.Peer, request: Request, now: Mono
     }
     :invalid(mistake) => protocol.error_reply(request.id, mistake.name)
   }
+}
+
+// Carries out a command or an `advance`, unless it's a repeat or has come too late.
+fn Simulator.apply_once(edit self, attempt: Attempt) -> Outcome {
+  claim brakes_unless_spent(old self, attempt, self)
+  claim spends_the_right_stops(old self, attempt, self)
+  claim clears_unless_overruled(old self, attempt, self)
+  claim overrules_the_right_clears(old self, attempt, self)
+  claim if attempt.change is :command(:gangway_in_use) { @school.is_gangway_in_use() }
+
+  @senders.forget_old(attempt.time)
+  standing = @senders.classify_change(attempt)
+
+  // It's safer to halt for an old message than to ignore one that was only overtaken.
+  is_obeyed = match attempt.change {
+    :command(:stop) => not @senders.is_stop_spent(attempt)
+    :command(:gangway_in_use) => true
+    :command(:gangway_clear) => standing is :new and not @senders.is_clear_overruled(attempt)
+    else => standing is :new
+  }
+
+  if not is_obeyed { return answer_if_ignored(standing) }
+  outcome = @apply(attempt.change)
+  if standing is :new { @senders.remember(attempt, outcome) }
+  if outcome is :done { @senders.mark_carried_out(attempt) }
+  outcome
+}
+
+// A change that's new is ignored only if it's a spent `stop` or an overruled `gangway clear`.
+fn answer_if_ignored(standing: Standing) -> Outcome {
+  match standing {
+    :repeat(first_outcome) => first_outcome
+    :new | :out_of_order => :stale
+    :no_room => :busy
+  }
+}
+
+fn Simulator.apply(edit self, change: Change) -> Outcome {
+  claim identical(@senders, old @senders)
+  claim if change is :command(:stop) {
+    @school.orders is :manual(turns) and turns == [0; 4] and @school.boat is none
+  }
+
+  claim if change is :command(:stop | :hold | :gangway_in_use) { result is :done }
+  claim if change is :command(:gangway_clear) { not @school.is_gangway_in_use() }
+  claim if change is :command(:move(_, _) | :reset) {
+    (result is :done) == not (old @school).is_gangway_in_use()
+  }
+
+  claim if change is :command(:relay(line)) {
+    (result is :done) == (not (old @school).is_gangway_in_use() and (old @school).can_relay(line))
+  }
+
+  match change {
+    :command(command) => if @school.obey(command) is some(refusal) { return :refused(refusal) }
+    :advance(seconds) => @school.advance(Duration.from_seconds(seconds))
+  }
+
+  :done
+}
+
+// The rest of this file defines the terms of the claims above. None of it runs.
+
+spec fn is_safe_change(before: School, after: School) -> Bool {
+  identical(after, before)
+    or any command: Command { is_safe_command(before, command, after) }
+    or any steps: Int { is_safe_run(before, after, steps) }
 }
 
 // An attempt that changes the school is remembered, and doesn't repeat or trail one from the last
@@ -155,63 +216,4 @@ spec fn overrules_the_right_clears(before: Simulator, attempt: Attempt, after: S
         }
     }
   }
-}
-
-// Carries out a command or an `advance`, unless it's a repeat or has come too late.
-fn Simulator.apply_once(edit self, attempt: Attempt) -> Outcome {
-  claim brakes_unless_spent(old self, attempt, self)
-  claim spends_the_right_stops(old self, attempt, self)
-  claim clears_unless_overruled(old self, attempt, self)
-  claim overrules_the_right_clears(old self, attempt, self)
-  claim if attempt.change is :command(:gangway_in_use) { @school.is_gangway_in_use() }
-
-  @senders.forget_old(attempt.time)
-  standing = @senders.classify_change(attempt)
-
-  // It's safer to halt for an old message than to ignore one that was only overtaken.
-  is_obeyed = match attempt.change {
-    :command(:stop) => not @senders.is_stop_spent(attempt)
-    :command(:gangway_in_use) => true
-    :command(:gangway_clear) => standing is :new and not @senders.is_clear_overruled(attempt)
-    else => standing is :new
-  }
-
-  if not is_obeyed { return answer_if_ignored(standing) }
-  outcome = @apply(attempt.change)
-  if standing is :new { @senders.remember(attempt, outcome) }
-  if outcome is :done { @senders.mark_carried_out(attempt) }
-  outcome
-}
-
-// A change that's new is ignored only if it's a spent `stop` or an overruled `gangway clear`.
-fn answer_if_ignored(standing: Standing) -> Outcome {
-  match standing {
-    :repeat(first_outcome) => first_outcome
-    :new | :out_of_order => :stale
-    :no_room => :busy
-  }
-}
-
-fn Simulator.apply(edit self, change: Change) -> Outcome {
-  claim identical(@senders, old @senders)
-  claim if change is :command(:stop) {
-    @school.orders is :manual(turns) and turns == [0; 4] and @school.boat is none
-  }
-
-  claim if change is :command(:stop | :hold | :gangway_in_use) { result is :done }
-  claim if change is :command(:gangway_clear) { not @school.is_gangway_in_use() }
-  claim if change is :command(:move(_, _) | :reset) {
-    (result is :done) == not (old @school).is_gangway_in_use()
-  }
-
-  claim if change is :command(:relay(line)) {
-    (result is :done) == (not (old @school).is_gangway_in_use() and (old @school).can_relay(line))
-  }
-
-  match change {
-    :command(command) => if @school.obey(command) is some(refusal) { return :refused(refusal) }
-    :advance(seconds) => @school.advance(Duration.from_seconds(seconds))
-  }
-
-  :done
 }
