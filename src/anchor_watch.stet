@@ -9,8 +9,6 @@ const position_tolerance = 0.02
 const small_slip = 0.05
 const large_slip = 0.2
 
-const rounding_error = 0.001  // meters
-
 // Where the hull would rest, on these lengths of line, if every anchor were where it was laid.
 pub fn expected_position(readings: Readings) -> Vector {
   charted = Rigging {
@@ -23,19 +21,7 @@ pub fn expected_position(readings: Readings) -> Vector {
 
 // How far the line, stretched by its measured tension, falls short of where its anchor was laid.
 // The anchor has moved at least that far.
-pub fn slip(readings: Readings, line: Line) -> F64 { max(shortfall(readings, line), 0.0) }
-
-// How much less line it takes to reach the anchor than the chart says. That's the slip, except that
-// it's negative for a taut line whose anchor has dragged away from the hull.
-pub fn chart_error(readings: Readings, line: Line) -> F64 {
-  error = shortfall(readings, line)
-  is_farther = readings.tensions[Int(line)] > 0 and error < -rounding_error
-  if is_farther { error } else { max(error, 0.0) }
-}
-
-fn shortfall(readings: Readings, line: Line) -> F64 {
-  line.charted_distance(readings.position, readings.river.level) - readings.stretched_length(line)
-}
+pub fn slip(readings: Readings, line: Line) -> F64 { max(readings.shortfall(line), 0.0) }
 
 pub fn slipping_anchors(readings: Readings) -> List<Line> {
   position_error = (readings.position - expected_position(readings)).length()

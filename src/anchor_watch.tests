@@ -1,14 +1,13 @@
+import ./hull { PaidOutMm }
 import ./river { Bearing, LevelMm, River, SpeedMmPerSecond, current_of }
 import ./site { for_each_line }
 import ./winch { Winch }
 
-type LengthMm = Int where 15_000 <= it <= 56_000
-
 const berth = Vector { x: 0.0, y: 12.0 }
-const taut: [LengthMm; 4] = [21_400, 27_900, 21_400, 27_900]
+const taut: [PaidOutMm; 4] = [21_400, 27_900, 21_400, 27_900]
 
 // What the instruments show once each anchor has dragged this many meters toward the hull.
-fn readings_after(drags: [F64; 4], lengths: [LengthMm; 4], water: River) -> Readings {
+fn readings_after(drags: [F64; 4], lengths: [PaidOutMm; 4], water: River) -> Readings {
   winches = for_each_line(line => Winch(lengths[Int(line)], 60_000))
   anchors = for_each_line(line => site.move_toward(line.charted_anchor(), berth, drags[Int(line)]))
   rigging = Rigging { anchors, lengths: mooring.lengths_paid_out(winches) }
@@ -39,7 +38,7 @@ test "anchors that only bed in are let be" {
 
 test "an anchor that holds is never named, whatever the river, the lines and the others do" (
   has_dragged: [Bool; 4],
-  lengths: [LengthMm; 4],
+  lengths: [PaidOutMm; 4],
   level: LevelMm,
   speed: SpeedMmPerSecond,
   bearing: Bearing,

@@ -1,6 +1,6 @@
 import ./river { Bearing, LevelMm, SpeedMmPerSecond, current_of }
 
-type LengthMm = Int where 15_000 <= it <= 56_000
+pub type PaidOutMm = Int where 15_000 <= it <= 56_000
 
 const berth = Vector { x: 0.0, y: 12.0 }
 const still_water = River { level: 3.5, current: Vector.zero() }
@@ -37,7 +37,7 @@ test "the bank stops a hull that no line holds" {
 }
 
 test "the forces cancel where the hull rests" (
-  lengths: [LengthMm; 4],
+  lengths: [PaidOutMm; 4],
   level: LevelMm,
   speed: SpeedMmPerSecond,
   bearing: Bearing,

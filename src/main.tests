@@ -52,7 +52,7 @@ fn winches_showing(text: Str) -> List<Line> {
 }
 
 // The winches that show `stopped_by` as `slipping`.
-fn held_back() -> List<Line> { winches_showing(`"stopped_by":"slipping"`) }
+fn blocked_by_slipping() -> List<Line> { winches_showing(`"stopped_by":"slipping"`) }
 
 fn is_boat_in() -> Bool { not send("monitor", "1 status").contains("relaying") }
 
@@ -232,10 +232,10 @@ test "a slipping anchor is spared, and the other winches keep the station and mo
 
     give("a", ["2 move 0 -900"])
     skip(3)
-    expect held_back().is_empty()
+    expect blocked_by_slipping().is_empty()
     skip(297)
     expect is_hull_near(-900, within_mm: 50) and winch_numbers("paid_out_mm")[2] >= paid_out
-    expect held_back().is_empty()
+    expect blocked_by_slipping().is_empty()
   })
 }
 
@@ -244,7 +244,7 @@ test "a spared line bears what the current needs of it, and isn't hauled as the 
     give("a", ["1 current 1500 0", "2 advance 60", "3 holding bow_bank 3500"])
     skip(600)
     expect winch_numbers("tension_n")[0] < 3_400 and winch_numbers("anchor_slip_mm")[0] < 200
-    expect is_hull_near(0, within_mm: 30) and held_back().is_empty()
+    expect is_hull_near(0, within_mm: 30) and blocked_by_slipping().is_empty()
 
     paid_out = winch_numbers("paid_out_mm")[0]
     give("a", ["4 level 6000"])
@@ -258,13 +258,16 @@ test "the hull stays near its berth when an anchor is lost, and returns once it'
     give("a", ["1 holding bow_bank 0"])
     skip(1_200)
     expect is_hull_near(0, within_mm: 2_200) and winch_numbers("tension_n").all(n => n <= 10_000)
-    expect winch_numbers("paid_out_mm")[0] >= 21_600 and held_back() == [:bow_bank]
+    expect winch_numbers("paid_out_mm")[0] >= 21_600 and blocked_by_slipping() == [:bow_bank]
 
     give("a", ["2 holding bow_bank 30000", "3 relay bow_bank"])
     skip(59)
     expect poll("relaying") == `"bow_bank"` and poll("slipping") == `["bow_bank"]`
     skip(300)
-    expect is_boat_in() and poll("slipping") == "[]" and is_hull_near(0) and held_back().is_empty()
+    expect is_boat_in()
+      and poll("slipping") == "[]"
+      and is_hull_near(0)
+      and blocked_by_slipping().is_empty()
     expect winch_numbers("tension_n").all(n => n >= 1_980)
     expect winch_numbers("anchor_slip_mm").all(mm => mm < 5)
   })

@@ -41,6 +41,11 @@ pub fn Readings.stretched_length(self, line: Line) -> F64 {
   hull.stretched_length(length, F64(@tensions[Int(line)]))
 }
 
+// The meters by which that falls short of where the anchor was laid. It's negative if it's longer.
+pub fn Readings.shortfall(self, line: Line) -> F64 {
+  line.charted_distance(@position, @river.level) - @stretched_length(line)
+}
+
 pub fn Mooring.new(river: River, position: Vector, winches: [Winch; 4]) -> Mooring {
   resting_position = rigging_of(charted_anchors, winches).settle(position, river)
   Mooring { river, position: resting_position, winches, anchors: charted_anchors }

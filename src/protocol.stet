@@ -3,7 +3,7 @@
 import json { Json }
 import ./mooring { Holding }
 import ./river { Bearing, LevelMm, SpeedMmPerSecond }
-import ./school { AlongMm, Command, LengthMm, OutMm, Refusal }
+import ./school { AlongMm, Command, HandTurnMm, OutMm, Refusal }
 import ./site { Line }
 import ./status { Status }
 import ./winch { FullLengthMm }
@@ -38,11 +38,14 @@ fn parse_body(words: [Str]) -> Body fails Mistake {
 fn parse_command(words: [Str]) -> Command fails Mistake {
   match words {
     ["move", along, out] => :move(valid(AlongMm.of(number(along))), valid(OutMm.of(number(out))))
-    ["pay", name, mm] => :pay(valid(Line.from_name(name)), valid(LengthMm.of(number(mm))))
-    ["haul", name, mm] => :haul(valid(Line.from_name(name)), valid(LengthMm.of(number(mm))))
+    ["pay", name, mm] => :pay(valid(Line.from_name(name)), valid(HandTurnMm.of(number(mm))))
+    ["haul", name, mm] => :haul(valid(Line.from_name(name)), valid(HandTurnMm.of(number(mm))))
     ["stop"] => :stop
     ["hold"] => :hold
     ["relay", name] => :relay(valid(Line.from_name(name)))
+
+    // The protocol makes any `relay` without exactly one winch a `bad_argument`, and clients may
+    // rely on that. Other commands with too few or too many words are `unknown_command`.
     ["relay", ..] => fail :bad_argument
     ["gangway", "in_use"] => :gangway_in_use
     ["gangway", "clear"] => :gangway_clear

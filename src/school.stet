@@ -20,12 +20,13 @@ pub const step_time = 100ms
 pub type AlongMm = Int where -5_000 <= it <= 5_000
 pub type OutMm = Int where -1_000 <= it <= 5_000
 
-pub type LengthMm = Int where 1 <= it <= max_turn_per_order
+// How far one `pay` or `haul` turns a winch.
+pub type HandTurnMm = Int where 1 <= it <= max_turn_per_order
 
 pub type Command =
   | move(along: AlongMm, out: OutMm)
-  | pay(Line, LengthMm)
-  | haul(Line, LengthMm)
+  | pay(Line, HandTurnMm)
+  | haul(Line, HandTurnMm)
   | stop
   | hold
   | relay(Line)
@@ -84,8 +85,8 @@ pub fn School.obey(edit self, command: Command) -> Refusal? {
       and command is :move(_, _) | :pay(_, _) | :haul(_, _) | :relay(_) | :reset)
   claim if result is not some(:gangway_in_use) {
     (result is none) == match command {
-      :pay(line, length) => @mooring.winches[Int(line)].on_drum_mm - length >= 4_000
-      :haul(line, length) => @mooring.winches[Int(line)].paid_out_mm - length >= 1_000
+      :pay(line, turn) => @mooring.winches[Int(line)].on_drum_mm - turn >= 4_000
+      :haul(line, turn) => @mooring.winches[Int(line)].paid_out_mm - turn >= 1_000
       :relay(line) => (old self).can_relay(line)
       :length(line, length) => length - @mooring.winches[Int(line)].paid_out_mm >= 4_000
       else => true
@@ -113,8 +114,8 @@ pub fn School.obey(edit self, command: Command) -> Refusal? {
   if @is_gangway_in_use() and command.repositions() { return :gangway_in_use }
   match command {
     :move(along, out) => @orders = :automatic(Vector { x: to_meters(along), y: to_meters(out) })
-    :pay(line, length) => return @order_turn(line, length)
-    :haul(line, length) => return @order_turn(line, -length)
+    :pay(line, turn) => return @order_turn(line, turn)
+    :haul(line, turn) => return @order_turn(line, -turn)
     :stop => @take_over([0; 4])
     :hold => {
       @orders = :automatic(@offset())

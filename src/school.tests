@@ -416,7 +416,7 @@ fn school_sparing(lines: [Line]) -> School {
   school
 }
 
-fn School.held_back(self) -> List<Line> {
+fn School.blocked_by_slipping(self) -> List<Line> {
   Line.all.filter(line => @stopped_by[Int(line)] == :slipping)
 }
 
@@ -449,8 +449,13 @@ test "sparing keeps the station with little on a spared line, or else says which
     }
   }
 
-  if school.held_back().is_empty() { expect missed_by <= 50 } else { expect missed_by >= 20 }
-  expect school.held_back().all(line => lines.has(line))
+  if school.blocked_by_slipping().is_empty() {
+    expect missed_by <= 50
+  } else {
+    expect missed_by >= 20
+  }
+
+  expect school.blocked_by_slipping().all(line => lines.has(line))
 }
 
 test "one spared line isn't loaded because another is too long for the station" {
@@ -479,14 +484,14 @@ test "with an anchor lost, tending holds the hull about as near as the brakes wo
   expect school.mooring.tensions().all(tension => tension <= 10_000)
 }
 
-test "in still water, a spared line is held back if it would have to tow the hull" {
+test "in still water, a spared line is blocked if it would have to tow the hull" {
   var school = school_sparing([:bow_bank])
   school.given([:current(0, 0), :move(3_000, 3_000)])
   school.advance(60s)
-  expect school.mm_from(Vector { x: 3.0, y: 3.0 }) <= 5 and school.held_back().is_empty()
+  expect school.mm_from(Vector { x: 3.0, y: 3.0 }) <= 5 and school.blocked_by_slipping().is_empty()
   school.given([:move(-3_000, -1_000)])
   school.advance(120s)
-  expect school.held_back() == [:bow_bank]
+  expect school.blocked_by_slipping() == [:bow_bank]
 }
 
 test "a spared line is left slack, but can be hauled by hand" {
@@ -652,7 +657,7 @@ test "the line that the boat carries is paid out, though another keeps the hull 
     expect school.mooring.tensions().all(tension => tension < 14_000)
   }
 
-  expect school.held_back() == [:stern_river]
+  expect school.blocked_by_slipping() == [:stern_river]
 }
 
 // Pays out four long lines, so that the current takes the hull out from among its anchors. Each is
@@ -661,7 +666,7 @@ fn school_adrift(speed: SpeedMmPerSecond, bearing: Bearing) -> School {
   var school = School()
   school.given([:current(speed, bearing)])
   for line in Line.all {
-    school.given([:length(line, 60_000), :pay(line, LengthMm(55_000 - school.paid_out(line)))])
+    school.given([:length(line, 60_000), :pay(line, HandTurnMm(55_000 - school.paid_out(line)))])
   }
 
   school.advance(350s)
@@ -890,7 +895,8 @@ test "a line that has run out is relieved while spared ones keep the hull off it
   school.advance(120s)
   school.given([:current(1_000, 90), :move(5_000, -1_000)])
   school.advance(300s)
-  expect school.held_back() == [:bow_bank, :bow_river] and school.mooring.tensions()[2] > 4_500
+  expect school.blocked_by_slipping() == [:bow_bank, :bow_river]
+    and school.mooring.tensions()[2] > 4_500
   school.cut_short(:stern_bank)
   school.advance(60s)
 

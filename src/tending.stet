@@ -1,6 +1,5 @@
 // Ordinary tending: the tensions that hold the hull in a place, the lengths of line that bear them,
 // and the turns that get there.
-import ./anchor_watch
 import ./balance
 import ./hull
 import ./mooring { Readings }
@@ -15,6 +14,8 @@ const tether_stiffness = 1.0
 
 // Tensions hold the hull if they leave no more than this many newtons to the tether.
 const max_imbalance = 100.0
+
+const rounding_error = 0.001  // meters
 
 // Long lines can let the hull out from among its anchors, where all four pull the same way. Near
 // that edge, two pull almost straight against each other, and the pretension would take them over
@@ -69,19 +70,27 @@ pub fn lengths_under(
   tensions: [F64; 4],
   position: Vector,
   river: River,
-  slips: [F64; 4],
+  chart_errors: [F64; 4],
 ) -> [Int; 4] {
   for_each_line(line => {
     distance = line.charted_distance(position, river.level)
-    site.to_mm(hull.unstretched_length(distance - slips[Int(line)], tensions[Int(line)]))
+    site.to_mm(hull.unstretched_length(distance - chart_errors[Int(line)], tensions[Int(line)]))
   })
 }
 
 // The millimeters that each winch would have to pay out, to bear these tensions at `position`.
 pub fn changes_for(readings: Readings, position: Vector, tensions: [F64; 4]) -> [Int; 4] {
-  slips = for_each_line(line => anchor_watch.chart_error(readings, line))
-  lengths = lengths_under(tensions, position, readings.river, slips)
+  chart_errors = for_each_line(line => chart_error(readings, line))
+  lengths = lengths_under(tensions, position, readings.river, chart_errors)
   for_each_line(line => lengths[Int(line)] - readings.winches[Int(line)].paid_out_mm)
+}
+
+// How much less line it takes to reach the anchor than the chart says. That's its slip, except that
+// it's negative for a taut line whose anchor has dragged away from the hull.
+fn chart_error(readings: Readings, line: Line) -> F64 {
+  error = readings.shortfall(line)
+  is_farther = readings.tensions[Int(line)] > 0 and error < -rounding_error
+  if is_farther { error } else { max(error, 0.0) }
 }
 
 // The turns that haul in each slack line, and leave the others.
