@@ -30,10 +30,6 @@ fn poll(part: Str) -> Text {
   json.parse(send("monitor", "1 status")).at("status").at(part).json()
 }
 
-fn winch_field(index: Int, field: Str) -> Text {
-  json.parse(poll("winches")).root().item(index).at(field).json()
-}
-
 // One field of every winch, in order.
 fn winch_numbers(field: Str) -> [Int; 4] {
   winches = json.parse(poll("winches"))
@@ -51,8 +47,9 @@ fn winches_showing(text: Str) -> List<Line> {
   Line.all.filter(line => winches.root().item(Int(line)).json().contains(text))
 }
 
-// The winches that show `stopped_by` as `slipping`.
-fn blocked_by_slipping() -> List<Line> { winches_showing(`"stopped_by":"slipping"`) }
+fn winches_stopped_by(limit: Str) -> List<Line> { winches_showing("\"stopped_by\":\"{limit}\"") }
+
+fn is_gangway_in_use() -> Bool { poll("gangway").ends_with(`"in_use":true}`) }
 
 fn is_boat_in() -> Bool { not send("monitor", "1 status").contains("relaying") }
 
@@ -68,7 +65,7 @@ fn give(client: Str, requests: [Str]) {
   for request in requests { expect ask(client, request) == "ok" }
 }
 
-fn is_hull_near(out_mm: Int, within_mm: Int = 5, along_mm: Int = 0) -> Bool {
+fn is_hull_near(along_mm: Int, out_mm: Int, within_mm: Int = 5) -> Bool {
   hull = json.parse(poll("hull"))
   at = hull.at("measured_mm")
   F64(at.at("along").int() - along_mm).hypot(F64(at.at("out").int() - out_mm)) <= F64(within_mm)
@@ -154,10 +151,10 @@ test "winches that are worked by hand keep to their limits" {
     expect ask("a", "1 pay bow_river 9000") == "reserved_turns"
     expect ask("a", "2 haul bow_river 30000") == "end_of_line"
     expect ask("a", "3 haul bow_river 9000") == "ok" and ask("a", "4 advance 60") == "ok"
-    expect poll("mode") == `"manual"` and winch_field(1, "stopped_by") == `"tension_limit"`
-    expect winch_field(1, "overloaded") == "false"
+    expect poll("mode") == `"manual"` and winches_stopped_by("tension_limit").has(:bow_river)
+    expect winches_showing(`"overloaded":false`).has(:bow_river)
     expect ask("a", "5 current 3000 0") == "ok" and ask("a", "6 advance 60") == "ok"
-    expect winch_field(1, "overloaded") == "true"
+    expect winches_showing(`"overloaded":true`).has(:bow_river)
     expect ask("a", "7 hold") == "ok" and poll("mode") == `"automatic"`
     expect ask("a", "8 stop") == "ok" and poll("mode") == `"manual"`
   })
@@ -202,7 +199,7 @@ test "the gangway can be in use off its landing, and then keeps the hull there" 
     expect poll("gangway").ends_with(`"landed":false,"in_use":true}`)
     expect ask("a", "4 move 0 0") == "gangway_in_use"
     skip(60)
-    expect is_hull_near(3_000, within_mm: 0)
+    expect is_hull_near(0, 3_000, within_mm: 0)
   })
 }
 
@@ -211,7 +208,7 @@ test "a poll names a dragging anchor, until a reset" {
     at_start = send("a", "0 status")
     expect ask("a", "1 holding bow_river 1000") == "ok" and ask("a", "2 advance 30") == "ok"
     expect poll("slipping") == `["bow_river"]`
-    expect winch_field(1, "anchor_slip_mm").to_int() is some(51..=100)
+    expect 51 <= winch_numbers("anchor_slip_mm")[1] <= 100
 
     // The shortened line would pull the hull upstream, if its anchor were where it was laid.
     hull = json.parse(poll("hull"))
@@ -228,14 +225,14 @@ test "a slipping anchor is spared, and the other winches keep the station and mo
     paid_out = winch_numbers("paid_out_mm")[2]
     expect poll("slipping") == `["stern_bank"]` and paid_out >= 21_700
     expect winch_numbers("tension_n")[2] < 500 and winch_numbers("tension_n").all(n => n <= 3_000)
-    expect poll("mode") == `"automatic"` and is_hull_near(0, within_mm: 30)
+    expect poll("mode") == `"automatic"` and is_hull_near(0, 0, within_mm: 30)
 
     give("a", ["2 move 0 -900"])
     skip(3)
-    expect blocked_by_slipping().is_empty()
+    expect winches_stopped_by("slipping").is_empty()
     skip(297)
-    expect is_hull_near(-900, within_mm: 50) and winch_numbers("paid_out_mm")[2] >= paid_out
-    expect blocked_by_slipping().is_empty()
+    expect is_hull_near(0, -900, within_mm: 50) and winch_numbers("paid_out_mm")[2] >= paid_out
+    expect winches_stopped_by("slipping").is_empty()
   })
 }
 
@@ -244,7 +241,7 @@ test "a spared line bears what the current needs of it, and isn't hauled as the 
     give("a", ["1 current 1500 0", "2 advance 60", "3 holding bow_bank 3500"])
     skip(600)
     expect winch_numbers("tension_n")[0] < 3_400 and winch_numbers("anchor_slip_mm")[0] < 200
-    expect is_hull_near(0, within_mm: 30) and blocked_by_slipping().is_empty()
+    expect is_hull_near(0, 0, within_mm: 30) and winches_stopped_by("slipping").is_empty()
 
     paid_out = winch_numbers("paid_out_mm")[0]
     give("a", ["4 level 6000"])
@@ -257,17 +254,16 @@ test "the hull stays near its berth when an anchor is lost, and returns once it'
   with_paused_server(() => {
     give("a", ["1 holding bow_bank 0"])
     skip(1_200)
-    expect is_hull_near(0, within_mm: 2_200) and winch_numbers("tension_n").all(n => n <= 10_000)
-    expect winch_numbers("paid_out_mm")[0] >= 21_600 and blocked_by_slipping() == [:bow_bank]
+    expect is_hull_near(0, 0, within_mm: 2_200) and winch_numbers("tension_n").all(n => n <= 10_000)
+    expect winch_numbers("paid_out_mm")[0] >= 21_600
+    expect winches_stopped_by("slipping") == [:bow_bank]
 
     give("a", ["2 holding bow_bank 30000", "3 relay bow_bank"])
     skip(59)
     expect poll("relaying") == `"bow_bank"` and poll("slipping") == `["bow_bank"]`
     skip(300)
-    expect is_boat_in()
-      and poll("slipping") == "[]"
-      and is_hull_near(0)
-      and blocked_by_slipping().is_empty()
+    expect is_boat_in() and poll("slipping") == "[]"
+    expect is_hull_near(0, 0) and winches_stopped_by("slipping").is_empty()
     expect winch_numbers("tension_n").all(n => n >= 1_980)
     expect winch_numbers("anchor_slip_mm").all(mm => mm < 5)
   })
@@ -372,7 +368,7 @@ test "a longer line is tended just as one of 40 m is" {
   with_paused_server(() => {
     give("a", ["1 length stern_river {length}", "2 level 6000"])
     skip(600)
-    expect poll("mode") == `"automatic"` and is_hull_near(0)
+    expect poll("mode") == `"automatic"` and is_hull_near(0, 0)
     expect paid_out_and_on_drum(:stern_river) == (29_699, on_drum)
   })
 }
@@ -388,7 +384,7 @@ test "a pay that's under way ends at the reserved turns of a line that's been cu
   with_paused_server(() => {
     give("a", ["1 pay stern_bank 5000", "2 advance 2", "3 length stern_bank 27005", "4 advance 60"])
     expect paid_out_and_on_drum(:stern_bank) == (23_000, 4_005)
-    expect winch_field(2, "stopped_by") == `"reserved_turns"`
+    expect winches_stopped_by("reserved_turns").has(:stern_bank)
     give("a", ["5 length stern_bank 40000", "6 advance 60"])
     expect paid_out_and_on_drum(:stern_bank) == (23_000, 17_000)
   })
@@ -425,19 +421,18 @@ test "a pay that races with a cut never takes the reserved turns" {
   })
 }
 
-fn has_run_out(line: Line) -> Bool { winch_field(Int(line), "stopped_by") == `"reserved_turns"` }
-
 test "the station gives way to a spared line that's too short, until it's long enough" {
   set_time_limit(120s)
   with_paused_server(() => {
     give("a", ["1 holding bow_bank 1000", "2 advance 60"])
     give("a", ["3 length bow_bank 26000", "4 move 5000 5000"])
     skip(900)
-    expect has_run_out(:bow_bank) and winch_numbers("anchor_slip_mm")[0] < 100
+    expect winches_stopped_by("reserved_turns").has(:bow_bank)
+    expect winch_numbers("anchor_slip_mm")[0] < 100
     expect poll("hull").contains(`"station_mm":{"along":5000,"out":5000}`)
     give("a", ["5 length bow_bank 40000"])
     skip(900)
-    expect is_hull_near(5_000, within_mm: 50, along_mm: 5_000)
+    expect is_hull_near(5_000, 5_000, within_mm: 50)
     expect winch_numbers("anchor_slip_mm")[0] < 100
   })
 }
@@ -446,8 +441,9 @@ test "a short line's anchor isn't dragged to keep the berth as the river rises" 
   with_paused_server(() => {
     give("a", ["1 holding bow_river 5000", "2 length bow_river 32600", "3 level 6000"])
     skip(900)
-    expect has_run_out(:bow_river) and winch_numbers("tension_n").all(n => n <= 4_000)
-    expect is_hull_near(0, within_mm: 2_000) and poll("slipping") == "[]"
+    expect winches_stopped_by("reserved_turns").has(:bow_river)
+    expect winch_numbers("tension_n").all(n => n <= 4_000)
+    expect is_hull_near(0, 0, within_mm: 2_000) and poll("slipping") == "[]"
   })
 }
 
@@ -457,7 +453,7 @@ test "two short lines that the river has drawn tight bear no more than it puts o
     give("a", ["3 level 6000", "4 move -5000 5000"])
     skip(900)
     expect winch_numbers("tension_n").all(n => n <= 11_000)
-    expect has_run_out(:bow_bank) and has_run_out(:stern_river)
+    expect [Line.bow_bank, :stern_river].all(line => winches_stopped_by("reserved_turns").has(line))
   })
 }
 
@@ -465,14 +461,14 @@ test "a winch that has run out shows that until it's next turned" {
   with_paused_server(() => {
     give("a", ["1 length bow_river 32600", "2 length stern_river 32600", "3 level 6000"])
     skip(900)
-    expect is_hull_near(1_621, within_mm: 0, along_mm: 25)
+    expect is_hull_near(25, 1_621, within_mm: 0)
     expect poll("gangway").contains(`"landed":false`)
     expect winch_numbers("tension_n").all(n => n <= 2_500)
-    expect winches_showing(`"stopped_by":"reserved_turns"`) == [:bow_river, :stern_river]
+    expect winches_stopped_by("reserved_turns") == [:bow_river, :stern_river]
     give("a", ["4 stop", "5 length bow_river 40000", "6 advance 10"])
-    expect winches_showing(`"stopped_by":"reserved_turns"`) == [:bow_river, :stern_river]
+    expect winches_stopped_by("reserved_turns") == [:bow_river, :stern_river]
     give("a", ["7 pay bow_river 10", "8 advance 1"])
-    expect winches_showing(`"stopped_by":"reserved_turns"`) == [:stern_river]
+    expect winches_stopped_by("reserved_turns") == [:stern_river]
   })
 }
 
@@ -486,7 +482,7 @@ test "the boat waits while its line and the opposite one have both run out" {
     give("a", ["10 move 0 0", "11 relay bow_bank"])
     skip(1_200)
     expect poll("relaying") == `"bow_bank"` and winches_showing(`"overloaded":true`).is_empty()
-    expect winches_showing(`"stopped_by":"reserved_turns"`) == [:bow_bank, :stern_river]
+    expect winches_stopped_by("reserved_turns") == [:bow_bank, :stern_river]
     give("a", ["12 length bow_bank 40000"])
     skip(300)
     expect is_boat_in() and poll("slipping") == `["stern_river"]`
@@ -506,7 +502,7 @@ test "a hull that was hauled against the bank comes home" {
     skip(400)
     give("a", ["6 move 0 0"])
     skip(1_800)
-    expect is_hull_near(0, within_mm: 50) and winch_numbers("tension_n").all(n => n <= 3_000)
+    expect is_hull_near(0, 0, within_mm: 50) and winch_numbers("tension_n").all(n => n <= 3_000)
   })
 }
 
@@ -520,7 +516,7 @@ test "with a long line spared, the others bring the hull near its station" {
     give("a", ["6 holding bow_bank 0", "7 hold", "8 advance 60", "9 holding bow_bank 30000"])
     give("a", ["10 current 500 0", "11 move 0 0"])
     skip(2_400)
-    expect is_hull_near(0, within_mm: 2_500) and winch_numbers("tension_n").all(n => n <= 9_000)
+    expect is_hull_near(0, 0, within_mm: 2_500) and winch_numbers("tension_n").all(n => n <= 9_000)
     expect poll("slipping") == `["bow_bank"]` and winch_numbers("paid_out_mm")[0] >= 55_819
   })
 }
@@ -538,7 +534,7 @@ test "the boat lays both anchors again after a flood has dragged them far" {
     expect is_boat_in() and poll("slipping") == `["stern_bank"]`
     give("a", ["9 relay stern_bank"])
     skip(1_800)
-    expect poll("slipping") == "[]" and is_hull_near(0, within_mm: 50)
+    expect poll("slipping") == "[]" and is_hull_near(0, 0, within_mm: 50)
   })
 }
 
@@ -556,7 +552,7 @@ test "the hull comes home though an anchor has dragged unnamed under a steep lin
     give("a", ["8 holding bow_river 30000", "9 current 0 0", "10 move 0 0"])
     skip(900)
     expect poll("slipping") == "[]"
-    expect is_hull_near(0, within_mm: 50) and winch_numbers("tension_n").all(n => n <= 3_000)
+    expect is_hull_near(0, 0, within_mm: 50) and winch_numbers("tension_n").all(n => n <= 3_000)
   })
 }
 
@@ -571,12 +567,12 @@ test "a move that races with boarding never shifts the hull" {
 
 test "a repeated datagram gets the same answer, and is carried out once" {
   with_paused_server(() => {
-    before = winch_field(0, "paid_out_mm").to_int() else panic("it's a number")
+    before = winch_numbers("paid_out_mm")[0]
     for i in 0..3 {
       expect ask("a", "1 pay bow_bank 100") == "ok" and ask("clock", "{i} advance 2") == "ok"
     }
 
-    expect winch_field(0, "paid_out_mm") == "{before + 100}"
+    expect winch_numbers("paid_out_mm")[0] == before + 100
     expect ask("clock", "2 advance 2") == "ok" and poll("time_ms") == "6000"
   })
 }
@@ -595,7 +591,7 @@ test "an overtaken command is stale, unless it halts the school" {
     expect ask("a", "4 move 0 900") == "ok" and ask("a", "9 level 2000") == "ok"
     expect ask("a", "8 gangway in_use") == "ok" and ask("a", "5 stop") == "ok"
     expect ask("a", "7 gangway clear") == "stale" and ask("a", "9 gangway clear") == "stale"
-    expect poll("gangway").ends_with(`"in_use":true}`) and poll("mode") == `"manual"`
+    expect is_gangway_in_use() and poll("mode") == `"manual"`
     expect ask("a", "1 status") == "ok"
   })
 }
@@ -627,7 +623,7 @@ test "an old copy of stop doesn't leave the school untended" {
     give("a", ["1 stop", "2 move 0 0", "3 level 6000", "4 current 1500 90"])
     answer = ask("a", "1 stop")
     for i in 0..10 { give("clock", ["{i} advance 40"]) }
-    expect is_hull_near(0) and poll("gangway").contains(`"landed":true`)
+    expect is_hull_near(0, 0) and poll("gangway").contains(`"landed":true`)
     expect answer == "stale" and poll("mode") == `"automatic"`
   })
 }
@@ -653,7 +649,7 @@ test "a repeated stop doesn't undo another sender's move" {
     give("b", ["1 move 0 900"])
     expect ask("a", "5 stop") == "ok" and poll("mode") == `"automatic"`
     give("clock", ["1 advance 60"])
-    expect is_hull_near(900)
+    expect is_hull_near(0, 900)
   })
 }
 
@@ -668,11 +664,11 @@ test "a refused move doesn't take back a stop" {
 test "a stop that was overtaken by a pay brakes every winch, but only once" {
   with_paused_server(() => {
     give("a", ["1 haul bow_bank 500", "3 pay stern_river 100", "2 stop", "4 advance 10"])
-    expect winch_field(0, "paid_out_mm") == "21819" and winch_field(3, "paid_out_mm") == "28532"
+    expect winch_numbers("paid_out_mm")[0] == 21_819 and winch_numbers("paid_out_mm")[3] == 28_532
     give("a", ["5 pay stern_river 100"])
     expect ask("a", "2 stop") == "stale"
     give("a", ["6 advance 10"])
-    expect winch_field(3, "paid_out_mm") == "28632"
+    expect winch_numbers("paid_out_mm")[3] == 28_632
   })
 }
 
@@ -739,11 +735,9 @@ test "a refused relay doesn't take back a stop" {
 test "an old copy of gangway in_use is obeyed" {
   with_paused_server(() => {
     give("a", ["1 gangway in_use", "2 gangway clear", "1 gangway in_use"])
-    expect poll("gangway").ends_with(`"in_use":true}`)
+    expect is_gangway_in_use()
   })
 }
-
-fn is_gangway_in_use() -> Bool { poll("gangway").ends_with(`"in_use":true}`) }
 
 test "a late clear doesn't free the gangway, though its sender's ids have started again" {
   with_paused_server(() => {
