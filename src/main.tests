@@ -1,74 +1,18 @@
-// These tests run the real main on a simulated network and clock.
+// These tests run the real main on a simulated network and clock, as do those in server_tests/.
 import json
-import server/scenarios { checkpoint, send_sigterm, udp_connect_to, wait, write_bytes }
-import ./school { Command, School }
-import ./site { Line, for_each_line }
-import ./status { status_of }
+import server/scenarios { checkpoint, send_sigterm, wait }
+import ./site { Line }
+import ./server_tests/client {
+  ask, give, is_boat_in, is_hull_near, paid_out_and_on_drum, poll, send, skip, winch_numbers,
+  winches_showing, winches_stopped_by,
+}
 
 with scenarios
 
-fn with_server(scenario: fn()) { scenarios.run(main, settings: ["--port", "8090"], scenario) }
+pub fn with_server(scenario: fn()) { scenarios.run(main, settings: ["--port", "8090"], scenario) }
 
-fn with_paused_server(scenario: fn()) {
+pub fn with_paused_server(scenario: fn()) {
   scenarios.run(main, settings: ["--port", "8090", "--paused"], scenario)
-}
-
-// Sends a datagram, and returns the reply, which is empty if none came.
-fn send(client: Str, request: [u8]) -> Text {
-  udp_connect_to(client, 8090)
-  write_bytes(client, request, 1s).bytes().utf8_lossy().trim()
-}
-
-// Sends a request, and returns "ok" or the error.
-fn ask(client: Str, request: Str) -> Text {
-  reply = json.parse(send(client, request))
-  if reply.at("ok").bool() { "ok" } else { reply.at("error").text() }
-}
-
-// Polls, and returns the JSON of one part of the status.
-fn poll(part: Str) -> Text {
-  json.parse(send("monitor", "1 status")).at("status").at(part).json()
-}
-
-// One field of every winch, in order.
-fn winch_numbers(field: Str) -> [Int; 4] {
-  winches = json.parse(poll("winches"))
-  for_each_line(line => winches.root().item(Int(line)).at(field).int())
-}
-
-// A winch's `paid_out_mm` and `on_drum_mm`.
-fn paid_out_and_on_drum(line: Line) -> (Int, Int) {
-  (winch_numbers("paid_out_mm")[Int(line)], winch_numbers("on_drum_mm")[Int(line)])
-}
-
-// The winches whose status has this text in it.
-fn winches_showing(text: Str) -> List<Line> {
-  winches = json.parse(poll("winches"))
-  Line.all.filter(line => winches.root().item(Int(line)).json().contains(text))
-}
-
-fn winches_stopped_by(limit: Str) -> List<Line> { winches_showing("\"stopped_by\":\"{limit}\"") }
-
-fn is_gangway_in_use() -> Bool { poll("gangway").ends_with(`"in_use":true}`) }
-
-fn is_boat_in() -> Bool { not send("monitor", "1 status").contains("relaying") }
-
-// Skips ahead. The ids rise with simulated time, so this mustn't follow a `reset`.
-fn skip(seconds: Int) {
-  for done in 0..seconds by 60 {
-    give("clock", ["{poll("time_ms")} advance {min(seconds - done, 60)}"])
-  }
-}
-
-// Sends each request in turn, and expects it to be answered "ok".
-fn give(client: Str, requests: [Str]) {
-  for request in requests { expect ask(client, request) == "ok" }
-}
-
-fn is_hull_near(along_mm: Int, out_mm: Int, within_mm: Int = 5) -> Bool {
-  hull = json.parse(poll("hull"))
-  at = hull.at("measured_mm")
-  F64(at.at("along").int() - along_mm).hypot(F64(at.at("out").int() - out_mm)) <= F64(within_mm)
 }
 
 test "a reply carries its request's id" {
@@ -401,15 +345,6 @@ test "a length leaves the boat and the alarms alone, heeds no gangway, and lasts
   })
 }
 
-test "an old length is stale, and a length doesn't take back a stop" {
-  with_paused_server(() => {
-    give("a", ["2 length bow_bank 30000", "3 length bow_bank 50000"])
-    expect ask("a", "2 length bow_bank 30000") == "stale"
-    expect winch_numbers("length_mm")[0] == 50_000
-    expect ask("a", "1 stop") == "ok" and poll("mode") == `"manual"`
-  })
-}
-
 test "a pay that races with a cut never takes the reserved turns" {
   with_paused_server(() => {
     requests = ["1 pay bow_bank 6000", "1 advance 60", "1 length bow_bank 30000"]
@@ -562,421 +497,5 @@ test "a move that races with boarding never shifts the hull" {
     replies = simulate(only: [], () => tasks.map_index(3, i => ask("client-{i}", requests[i])))
     expect replies[1] == "ok" and ask("a", "1 advance 10") == "ok"
     expect poll("hull").ends_with(`"measured_mm":{"along":0,"out":0}}`)
-  })
-}
-
-test "a repeated datagram gets the same answer, and is carried out once" {
-  with_paused_server(() => {
-    before = winch_numbers("paid_out_mm")[0]
-    for i in 0..3 {
-      expect ask("a", "1 pay bow_bank 100") == "ok" and ask("clock", "{i} advance 2") == "ok"
-    }
-
-    expect winch_numbers("paid_out_mm")[0] == before + 100
-    expect ask("clock", "2 advance 2") == "ok" and poll("time_ms") == "6000"
-  })
-}
-
-test "a copy of a refused move is still refused once the gangway is clear" {
-  with_paused_server(() => {
-    expect ask("door", "1 gangway in_use") == "ok"
-    expect ask("helm", "1 move 0 900") == "gangway_in_use"
-    expect ask("door", "2 gangway clear") == "ok"
-    expect ask("helm", "1 move 0 900") == "gangway_in_use"
-  })
-}
-
-test "an overtaken command is stale, unless it halts the school" {
-  with_paused_server(() => {
-    expect ask("a", "4 move 0 900") == "ok" and ask("a", "9 level 2000") == "ok"
-    expect ask("a", "8 gangway in_use") == "ok" and ask("a", "5 stop") == "ok"
-    expect ask("a", "7 gangway clear") == "stale" and ask("a", "9 gangway clear") == "stale"
-    expect is_gangway_in_use() and poll("mode") == `"manual"`
-    expect ask("a", "1 status") == "ok"
-  })
-}
-
-test "polls and mistakes use up no id, and a reset doesn't forget the sender" {
-  with_paused_server(() => {
-    give("a", ["900 ping", "901 status"])
-    expect ask("a", "902 sing") == "unknown_command"
-    expect ask("a", "903 level 7000") == "bad_argument"
-    expect ask("a", "5 reset") == "ok"
-    expect ask("a", "4 level 3000") == "stale" and ask("a", "6 level 3000") == "ok"
-  })
-}
-
-test "a sender may start its ids again a minute after its last change" {
-  with_paused_server(() => {
-    expect ask("b", "1 hold") == "ok"
-    wait(30s)
-    expect ask("a", "9 hold") == "ok"
-    wait(59s)
-    expect ask("a", "1 hold") == "stale"
-    wait(1s)
-    expect ask("a", "1 hold") == "ok"
-  })
-}
-
-test "an old copy of stop doesn't leave the school untended" {
-  with_paused_server(() => {
-    give("a", ["1 stop", "2 move 0 0", "3 level 6000", "4 current 1500 90"])
-    answer = ask("a", "1 stop")
-    for i in 0..10 { give("clock", ["{i} advance 40"]) }
-    expect is_hull_near(0, 0) and poll("gangway").contains(`"landed":true`)
-    expect answer == "stale" and poll("mode") == `"automatic"`
-  })
-}
-
-test "a stop that its sender has taken back is stale, even the first time" {
-  order = each("move 0 0", "hold", "reset")
-  with_paused_server(() => {
-    give("a", ["2 {order}", "3 level 3000"])
-    expect ask("a", "1 stop") == "stale" and poll("mode") == `"automatic"`
-  })
-}
-
-test "a stop that was only overtaken is obeyed" {
-  with_paused_server(() => {
-    give("a", ["1 hold", "3 level 3000", "2 stop"])
-    expect poll("mode") == `"manual"`
-  })
-}
-
-test "a repeated stop doesn't undo another sender's move" {
-  with_paused_server(() => {
-    give("a", ["5 stop"])
-    give("b", ["1 move 0 900"])
-    expect ask("a", "5 stop") == "ok" and poll("mode") == `"automatic"`
-    give("clock", ["1 advance 60"])
-    expect is_hull_near(0, 900)
-  })
-}
-
-test "a refused move doesn't take back a stop" {
-  with_paused_server(() => {
-    give("a", ["1 gangway in_use"])
-    expect ask("a", "3 move 0 900") == "gangway_in_use"
-    expect ask("a", "2 stop") == "ok" and poll("mode") == `"manual"`
-  })
-}
-
-test "a stop that was overtaken by a pay brakes every winch, but only once" {
-  with_paused_server(() => {
-    give("a", ["1 haul bow_bank 500", "3 pay stern_river 100", "2 stop", "4 advance 10"])
-    expect winch_numbers("paid_out_mm")[0] == 21_819 and winch_numbers("paid_out_mm")[3] == 28_532
-    give("a", ["5 pay stern_river 100"])
-    expect ask("a", "2 stop") == "stale"
-    give("a", ["6 advance 10"])
-    expect winch_numbers("paid_out_mm")[3] == 28_632
-  })
-}
-
-test "neither another sender's move nor a hold with the same id takes back a stop" {
-  with_paused_server(() => {
-    give("a", ["9 move 0 900"])
-    expect ask("b", "1 stop") == "ok" and poll("mode") == `"manual"`
-    give("a", ["10 hold"])
-    expect ask("a", "10 stop") == "ok" and poll("mode") == `"manual"`
-  })
-}
-
-test "a late stop is remembered for a minute of its own, though its sender's ids start again" {
-  with_paused_server(() => {
-    give("a", ["9 level 3000"])
-    wait(50s)
-    give("a", ["5 stop"])
-
-    // This command also has the server forget what's old.
-    wait(59s)
-    give("b", ["1 hold"])
-    expect ask("a", "5 stop") == "stale"
-    give("a", ["1 hold"])
-    expect ask("a", "5 stop") == "stale" and poll("mode") == `"automatic"`
-    wait(1s)
-    expect ask("a", "5 stop") == "ok" and poll("mode") == `"manual"`
-  })
-}
-
-test "a hold takes back older stops for a minute, whatever follows it" {
-  with_paused_server(() => {
-    give("a", ["5 hold"])
-    wait(59s)
-    give("a", ["6 gangway in_use", "1 gangway in_use", "7 advance 1"])
-    expect ask("a", "8 reset") == "gangway_in_use"
-    expect ask("a", "4 stop") == "stale" and poll("mode") == `"automatic"`
-    wait(1s)
-    expect ask("a", "4 stop") == "ok" and poll("mode") == `"manual"`
-  })
-}
-
-test "a relay takes back an earlier stop, and a later stop calls the boat off for good" {
-  with_paused_server(() => {
-    give("a", ["1 holding stern_bank 1000", "2 advance 60", "4 relay stern_bank"])
-    expect ask("a", "3 stop") == "stale" and poll("relaying") == `"stern_bank"`
-    give("a", ["5 stop"])
-    expect is_boat_in() and poll("mode") == `"manual"` and poll("slipping") == `["stern_bank"]`
-    expect ask("a", "4 relay stern_bank") == "stale"
-    paid_out = winch_numbers("paid_out_mm")[2]
-    give("a", ["6 haul stern_bank 50", "7 advance 1"])
-    expect winch_numbers("paid_out_mm")[2] == paid_out - 50
-    give("a", ["8 relay stern_bank"])
-    expect poll("mode") == `"automatic"` and poll("relaying") == `"stern_bank"`
-  })
-}
-
-test "a refused relay doesn't take back a stop" {
-  with_paused_server(() => {
-    expect ask("a", "2 relay stern_bank") == "not_slipping"
-    expect ask("a", "1 stop") == "ok" and poll("mode") == `"manual"`
-  })
-}
-
-test "an old copy of gangway in_use is obeyed" {
-  with_paused_server(() => {
-    give("a", ["1 gangway in_use", "2 gangway clear", "1 gangway in_use"])
-    expect is_gangway_in_use()
-  })
-}
-
-test "a late clear doesn't free the gangway, though its sender's ids have started again" {
-  with_paused_server(() => {
-    give("a", ["100 level 2000"])
-    wait(50s)
-    expect ask("a", "1 gangway clear") == "stale" and ask("a", "2 gangway in_use") == "ok"
-    wait(11s)
-    expect ask("a", "1 gangway clear") == "stale" and is_gangway_in_use()
-    expect ask("a", "3 move 0 3000") == "gangway_in_use"
-    expect ask("a", "4 gangway clear") == "ok" and not is_gangway_in_use()
-  })
-}
-
-test "a clear is stale up to its sender's highest in_use, but another sender's isn't" {
-  with_paused_server(() => {
-    give("a", ["100 level 2000"])
-    wait(50s)
-    give("a", ["9 gangway in_use", "3 gangway in_use"])
-    wait(11s)
-    expect ask("a", "5 gangway clear") == "stale" and ask("a", "9 gangway clear") == "stale"
-    expect is_gangway_in_use()
-    expect ask("b", "1 gangway clear") == "ok" and not is_gangway_in_use()
-  })
-}
-
-test "a repeated clear is answered as before, but doesn't undo an in_use that came between" {
-  with_paused_server(() => {
-    give("a", ["5 gangway clear", "5 gangway in_use", "5 gangway clear"])
-    expect is_gangway_in_use()
-  })
-}
-
-test "older clears are stale until a minute after their sender's last in_use" {
-  with_paused_server(() => {
-    give("a", ["9 gangway in_use"])
-    wait(50s)
-    give("a", ["3 gangway in_use"])
-
-    // This command also has the server forget what's old.
-    wait(59s)
-    give("b", ["1 level 2000"])
-    expect ask("a", "5 gangway clear") == "stale" and is_gangway_in_use()
-    wait(1s)
-    expect ask("a", "1 gangway clear") == "ok" and not is_gangway_in_use()
-  })
-}
-
-type Client = helm | door | clock
-
-// Each of these leaves a mark on the status if it's carried out at the wrong time, or twice.
-table Order | words: Str              | command: Command? {
-  advance   | "advance 1"             | none
-  move_out  | "move 0 900"            | :move(0, 900)
-  move_in   | "move 0 -900"           | :move(0, -900)
-  pay       | "pay bow_bank 150"      | :pay(:bow_bank, 150)
-  hold      | "hold"                  | :hold
-  relay     | "relay stern_bank"      | :relay(:stern_bank)
-  lengthen  | "length bow_bank 50000" | :length(:bow_bank, 50_000)
-  cut       | "length bow_bank 25900" | :length(:bow_bank, 25_900)
-  reset     | "reset"                 | :reset
-  stop      | "stop"                  | :stop
-  board     | "gangway in_use"        | :gangway_in_use
-  clear     | "gangway clear"         | :gangway_clear
-}
-
-type PauseSeconds = Int where 1 <= it <= 59
-
-// A delayed datagram arrives only as a copy, if at all. A copy is of the one sent `back` ago.
-type Event =
-  | deliver(Client, Order)
-  | delay(Client, Order)
-  | deliver_copy(back: u8)
-  | pause(PauseSeconds)
-
-type Events = List<Event> where it.size <= 40
-
-data Sent { client: Client, id: Int, order: Order, time: MonotonicTime }
-
-// A school that keeps a list of every datagram that was new, with the answer that it gave, and of
-// every one that it carried out. It heeds those that arrived within the time `memory`.
-type Model {
-  memory: Duration,
-  school: School,
-  answered: List<(Sent, Text)> = [],
-  carried_out: List<Sent> = [],
-}
-
-// The server and the model begin with an anchor that's named, so that a `relay` can be accepted.
-fn Model.start(memory: Duration) -> Model {
-  give("builder", ["1 holding stern_bank 0", "2 advance 2"])
-  var school = School()
-  _ = school.obey(:holding(:stern_bank, 0))
-  school.advance(2s)
-  expect poll("slipping") == `["stern_bank"]`
-  Model { memory, school }
-}
-
-fn Model.heeds(self, earlier: Sent, sent: Sent) -> Bool {
-  earlier.client == sent.client and sent.time - earlier.time < @memory
-}
-
-fn Model.carry_out(edit self, order: Order) -> Text {
-  command = order.command else {
-    @school.advance(1s)
-    return "ok"
-  }
-
-  match @school.obey(command) {
-    none => "ok"
-    some(:not_slipping) => "not_slipping"
-    some(:limit(:reserved_turns)) => "reserved_turns"
-    else => "gangway_in_use"
-  }
-}
-
-// Returns the answer to a datagram whose id isn't new.
-fn Model.answer_if_old(self, sent: Sent) -> Text? {
-  (latest, answer) = try @answered.last_where(((earlier, _)) => @heeds(earlier, sent))
-  if sent.id > latest.id { return none }
-  if sent.id == latest.id and sent.order == latest.order { answer } else { "stale" }
-}
-
-fn Model.is_spent(self, stop: Sent) -> Bool {
-  @carried_out.any(
-    earlier => @heeds(earlier, stop) and match earlier.order {
-      :stop => earlier.id >= stop.id
-      :move_out | :move_in | :hold | :relay | :reset => earlier.id > stop.id
-      :advance | :pay | :lengthen | :cut | :board | :clear => false
-    }
-  )
-}
-
-// Goes back through the sender's `gangway in_use`s for as long as each came within `memory` of the
-// next, or of this clear.
-fn Model.is_overruled(self, clear: Sent) -> Bool {
-  var next = clear
-  for _, earlier in reverse @carried_out {
-    if earlier.order != :board or not @heeds(earlier, next) { continue }
-    if earlier.id >= clear.id { return true }
-    next = earlier
-  }
-
-  false
-}
-
-fn Model.receive(edit self, sent: Sent) -> Text {
-  old_answer = @answer_if_old(sent)
-  is_obeyed = match sent.order {
-    :stop => not @is_spent(sent)
-    :board => true
-    :clear => old_answer is none and not @is_overruled(sent)
-    else => old_answer is none
-  }
-
-  if not is_obeyed { return old_answer else "stale" }
-  answer = @carry_out(sent.order)
-  if old_answer is none { @answered.push((sent, answer)) }
-  if answer == "ok" { @carried_out.push(sent) }
-  answer
-}
-
-// Gives the server and the model the same datagram now, and compares their answers and schools.
-fn Model.compare(edit self, client: Client, id: Int, order: Order) {
-  answer = @receive(Sent { client, id, order, time: Clock.monotonic() })
-  expect ask(client.name, "{id} {order.words}") == answer
-  expect send("monitor", "1 status") == protocol.status_reply(1, status_of(@school)).trim()
-}
-
-test "however datagrams are repeated and delayed, each is carried out once and in order" (
-  events: Events,
-) {
-  with_paused_server(() => {
-    var model = Model.start(memory: forever), history = List<Sent>()
-    for event in events {
-      if event is :deliver(client, order) | :delay(client, order) {
-        history.push(Sent { client, id: history.size, order, time: Clock.monotonic() })
-      }
-
-      back = match event {
-        :deliver(_, _) => 0
-        :deliver_copy(back) => Int(back)
-        :delay(_, _) => continue
-        :pause(seconds) => {
-          wait(Duration.from_seconds(seconds))
-          continue
-        }
-      }
-
-      recent = history.filter(sent => Clock.monotonic() - sent.time < 60s)
-      if recent.is_empty() { continue }
-      sent = recent[recent.size - 1 - back % recent.size]
-      model.compare(sent.client, sent.id, sent.order)
-    }
-  })
-}
-
-// With so few ids and senders, they often tie, and start again while something is remembered.
-type SmallId = Int where 0 <= it <= 5
-type Arrival = from_helm(SmallId, Order) | stop_from(Client, SmallId) | pause(PauseSeconds)
-type Arrivals = List<Arrival> where it.size <= 40
-
-test "whatever the ids, a stop is obeyed unless it's a repeat or was taken back that minute" (
-  arrivals: Arrivals,
-) {
-  with_paused_server(() => {
-    var model = Model.start(memory: 60s)
-    for arrival in arrivals {
-      match arrival {
-        :from_helm(id, order) => model.compare(:helm, id, order)
-        :stop_from(client, id) => model.compare(client, id, :stop)
-        :pause(seconds) => wait(Duration.from_seconds(seconds))
-      }
-    }
-  })
-}
-
-type DoorEvent = board(SmallId) | clear(SmallId) | other(SmallId) | pause(PauseSeconds)
-
-test "whatever the ids, no clear undoes its sender's newer in_use within the minute" (
-  events: [DoorEvent; 40],
-) {
-  with_paused_server(() => {
-    var model = Model.start(memory: 60s), boardings = List<(Int, MonotonicTime)>()
-    for event in events {
-      match event {
-        :board(id) => {
-          model.compare(:door, id, :board)
-          boardings.push((id, Clock.monotonic()))
-        }
-        :clear(id) => {
-          is_older =
-            boardings.any(((newer, time)) => newer >= id and Clock.monotonic() - time < 60s)
-          was_in_use = is_gangway_in_use()
-          model.compare(:door, id, :clear)
-          if is_older { expect is_gangway_in_use() == was_in_use }
-        }
-        :other(id) => model.compare(:door, id, :hold)
-        :pause(seconds) => wait(Duration.from_seconds(seconds))
-      }
-    }
   })
 }
