@@ -1,5 +1,5 @@
-import ./hull { PaidOutMm }
 import ./river { Bearing, LevelMm, River, SpeedMmPerSecond, current_of }
+import ./samples { PaidOutMm, river_of }
 import ./site { for_each_line }
 import ./winch { Winch }
 
@@ -43,7 +43,7 @@ test "an anchor that holds is never named, whatever the river, the lines and the
   speed: SpeedMmPerSecond,
   bearing: Bearing,
 ) {
-  water = River { level: site.to_meters(level), current: current_of(speed, bearing) }
+  water = river_of(level, speed, bearing)
   drags = for_each_line(line => if has_dragged[Int(line)] { 2.0 } else { 0.0 })
   expect slipping_anchors(readings_after(drags, lengths, water)).all(line => has_dragged[Int(line)])
 }

@@ -1,6 +1,5 @@
 import ./river { Bearing, LevelMm, SpeedMmPerSecond, current_of }
-
-pub type PaidOutMm = Int where 15_000 <= it <= 56_000
+import ./samples { PaidOutMm, river_of }
 
 const berth = Vector { x: 0.0, y: 12.0 }
 const still_water = River { level: 3.5, current: Vector.zero() }
@@ -43,7 +42,7 @@ test "the forces cancel where the hull rests" (
   bearing: Bearing,
 ) {
   rigging = rigging_of(for_each_line(line => site.to_meters(lengths[Int(line)])))
-  water = River { level: site.to_meters(level), current: current_of(speed, bearing) }
+  water = river_of(level, speed, bearing)
   expect rigging.net_force(rigging.settle(berth, water), water).length() < 1.0
 }
 

@@ -1,3 +1,6 @@
+import ./samples {
+  SlackMm, SpeedFrom100To2000, SpeedUpTo1000, SpeedUpTo2000, WeakHolding, river_of, vector_of,
+}
 import ./sharing
 
 fn School.given(edit self, commands: [Command]) {
@@ -40,12 +43,12 @@ test "a move reaches the farthest stations with every line taut" {
     expect school.mooring.tensions().all(tension => 1_500 < tension < 6_000)
   }
 
-  expect school.mm_from(Vector { x: to_meters(along), y: to_meters(out) }) <= 2
+  expect school.mm_from(vector_of((along, out))) <= 2
 }
 
 test "the lines reach every station" (along: AlongMm, out: OutMm, level: LevelMm) {
   water = River { level: to_meters(level), current: Vector.zero() }
-  position = gangway.berth(water.level) + Vector { x: to_meters(along), y: to_meters(out) }
+  position = gangway.berth(water.level) + vector_of((along, out))
   expect tending.lengths_for(position, water).all(length => 1_000 <= length <= 36_000)
 }
 
@@ -114,7 +117,7 @@ test "a move under way waits until the gangway is clear" {
   expect 0.1 < boarded_at.y < 0.8 and school.mm_from(boarded_at) <= 2
   school.given([:gangway_clear])
   school.advance(10s)
-  expect school.mm_from(Vector { x: 0.0, y: 0.9 }) <= 2
+  expect school.mm_from(vector_of((0, 900))) <= 2
 }
 
 test "stop brakes the winches, and hold keeps the hull wherever the river has since put it" {
@@ -156,13 +159,20 @@ test "the simulation survives losing every anchor in a flood" {
   expect not gangway.is_landed(school.offset()) and school.is_slipping == [true; 4]
 }
 
-// Leaves the lines as the commands put them, and then tends them with the gangway in use.
-fn expect_hold_keeps_hull_still(commands: [Command]) {
+// Gives each command and waits that long, and then holds the hull with the gangway in use.
+fn boarded_after(history: [(Command, Duration)]) -> School {
   var school = School()
-  for command in commands { _ = school.obey(command) }
+  for (command, time) in history {
+    _ = school.obey(command)
+    school.advance(time)
+  }
 
-  school.advance(80s)
   school.given([:gangway_in_use, :hold])
+  school
+}
+
+fn expect_hull_stays_still_after(history: [(Command, Duration)]) {
+  var school = boarded_after(history)
   boarded_at = school.offset()
   for _ in 0..120 {
     school.advance(1s)
@@ -171,18 +181,18 @@ fn expect_hold_keeps_hull_still(commands: [Command]) {
 }
 
 test "taking up a slack line doesn't shift the hull under a gangway that's in use" {
-  expect_hold_keeps_hull_still([
-    :haul(:stern_bank, 6_377),
-    :pay(:bow_bank, 7_093),
-    :current(1_069, 94),
+  expect_hull_stays_still_after([
+    (:haul(:stern_bank, 6_377), 0s),
+    (:pay(:bow_bank, 7_093), 0s),
+    (:current(1_069, 94), 80s),
   ])
 }
 
 test "the hull stays still whichever line was slack or tight" {
-  expect_hold_keeps_hull_still([
-    :haul(each(Line.all), 3_000),
-    :pay(each(Line.all), 7_000),
-    :current(each(0, 1_200), each(0, 90, -90)),
+  expect_hull_stays_still_after([
+    (:haul(each(Line.all), 3_000), 0s),
+    (:pay(each(Line.all), 7_000), 0s),
+    (:current(each(0, 1_200), each(0, 90, -90)), 80s),
   ])
 }
 
@@ -202,18 +212,6 @@ fn School.mm_shifted_by_winches(edit self, station: Vector, time: Duration) -> I
   site.to_mm(shift)
 }
 
-// Gives each command and waits that long, and then holds the hull with the gangway in use.
-fn boarded_after(history: [(Command, Duration)]) -> School {
-  var school = School()
-  for (command, time) in history {
-    _ = school.obey(command)
-    school.advance(time)
-  }
-
-  school.given([:gangway_in_use, :hold])
-  school
-}
-
 test "a current that swings while slack is taken up shifts the hull, but the winches don't" {
   var school =
     boarded_after([(:hold, 60s), (:current(2_221, -159), 1s), (:pay(:stern_bank, 8_991), 32s)])
@@ -226,6 +224,15 @@ test "a current that swings while slack is taken up shifts the hull, but the win
   expect school.mm_shifted_by_winches(boarded_at, 90s) == 0
   expect school.mm_from(boarded_at) <= 2
 }
+
+// This drags bow_river's anchor and then pays out its line, so that the drag hides some slack.
+const hidden_slack_history: List<(Command, Duration)> = [
+  (:haul(:bow_river, 1_800), 31s),
+  (:current(543, -63), 16s),
+  (:haul(:stern_river, 6_617), 21s),
+  (:holding(:bow_river, 363), 24s),
+  (:pay(:bow_river, 8_025), 31s),
+]
 
 // Unchecked, the planned turns would shift the hull by 1.7 m in the second case.
 test "slack that a dragged anchor hides doesn't let the winches shift the hull under the gangway" {
@@ -240,16 +247,7 @@ test "slack that a dragged anchor hides doesn't let the winches shift the hull u
       ],
       [:current(154, -20); 3],
     ),
-    (
-      [
-        (:haul(:bow_river, 1_800), 31s),
-        (:current(543, -63), 16s),
-        (:haul(:stern_river, 6_617), 21s),
-        (:holding(:bow_river, 363), 24s),
-        (:pay(:bow_river, 8_025), 31s),
-      ],
-      [:current(543, -63), :current(341, 45), :current(43, -83)],
-    ),
+    (hidden_slack_history, [:current(543, -63), :current(341, 45), :current(43, -83)]),
   )
   var school = boarded_after(history)
   boarded_at = school.offset()
@@ -268,13 +266,7 @@ test "slack that a dragged anchor hides doesn't let the winches shift the hull u
 }
 
 test "repeating hold doesn't let the winches walk the hull away under the gangway" {
-  var school = boarded_after([
-    (:haul(:bow_river, 1_800), 31s),
-    (:current(543, -63), 16s),
-    (:haul(:stern_river, 6_617), 21s),
-    (:holding(:bow_river, 363), 24s),
-    (:pay(:bow_river, 8_025), 31s),
-  ])
+  var school = boarded_after(hidden_slack_history)
   boarded_at = school.offset()
   repeated: List<Command> = each([:hold], [:stop, :hold])
   for _ in 0..120 {
@@ -283,9 +275,6 @@ test "repeating hold doesn't let the winches walk the hull away under the gangwa
     expect school.mm_from(boarded_at) <= 50
   }
 }
-
-type SlackMm = Int where 1_000 <= it <= 7_000
-type WeakHolding = Int where 0 <= it <= 3_000
 
 test "only the river shifts the hull under the gangway, whatever the lines and the anchors do" (
   tight: Line,
@@ -365,15 +354,13 @@ test "an anchor that gives way is named within half a minute, at any level and i
   expect Line.all.filter(line => school.is_slipping[Int(line)]) == [weak]
 }
 
-type ModerateSpeed = Int where 0 <= it <= 2_000
-
 test "in a current of up to 2 m/s, tending ends at the station with 2 kN on every line" (
   tight: Line,
   slack: (Line, SlackMm),
   storm: (SpeedMmPerSecond, Bearing),
   station: (AlongMm, OutMm),
   level: LevelMm,
-  current: (ModerateSpeed, Bearing),
+  current: (SpeedUpTo2000, Bearing),
 ) {
   var school = School()
   for line in Line.all { school.given([:holding(line, 1_000_000)]) }
@@ -383,7 +370,7 @@ test "in a current of up to 2 m/s, tending ends at the station with 2 kN on ever
   school.advance(70s)
   school.given([:move(station.0, station.1), :current(current.0, current.1)])
   school.advance(340s)
-  expect school.mm_from(Vector { x: to_meters(station.0), y: to_meters(station.1) }) <= 2
+  expect school.mm_from(vector_of(station)) <= 2
   expect school.mooring.tensions().all(tension => 1_980 <= tension <= 20_000)
 }
 
@@ -420,13 +407,11 @@ fn School.blocked_by_slipping(self) -> List<Line> {
   Line.all.filter(line => @stopped_by[Int(line)] == :slipping)
 }
 
-type GentleSpeed = Int where 100 <= it <= 2_000
-
 test "sparing keeps the station with little on a spared line, or else says which is too long" (
   spared: (Line, Line?),
   station: (AlongMm, OutMm),
   level: LevelMm,
-  current: (GentleSpeed, Bearing),
+  current: (SpeedFrom100To2000, Bearing),
 ) {
   lines = Line.all.filter(line => line == spared.0 or line == spared.1)
   var school = school_sparing(lines)
@@ -437,7 +422,7 @@ test "sparing keeps the station with little on a spared line, or else says which
     expect lines.all(line => school.paid_out(line) >= before.paid_out(line))
   }
 
-  missed_by = school.mm_from(Vector { x: to_meters(station.0), y: to_meters(station.1) })
+  missed_by = school.mm_from(vector_of(station))
   needs = sharing.tensions_for(school.mooring.position, school.mooring.river, [true; 4])
   for i, tension in school.mooring.tensions() {
     need = site.nearest_int(needs[i])
@@ -479,7 +464,7 @@ test "with an anchor lost, tending holds the hull about as near as the brakes wo
   braked.given([:stop])
   braked.advance(200s)
   school.advance(200s)
-  station = Vector { x: to_meters(along), y: to_meters(out) }
+  station = vector_of((along, out))
   expect school.mm_from(station) <= braked.mm_from(station) + 300
   expect school.mooring.tensions().all(tension => tension <= 10_000)
 }
@@ -488,7 +473,7 @@ test "in still water, a spared line is blocked if it would have to tow the hull"
   var school = school_sparing([:bow_bank])
   school.given([:current(0, 0), :move(3_000, 3_000)])
   school.advance(60s)
-  expect school.mm_from(Vector { x: 3.0, y: 3.0 }) <= 5 and school.blocked_by_slipping().is_empty()
+  expect school.mm_from(vector_of((3_000, 3_000))) <= 5 and school.blocked_by_slipping().is_empty()
   school.given([:move(-3_000, -1_000)])
   school.advance(120s)
   expect school.blocked_by_slipping() == [:bow_bank]
@@ -502,7 +487,7 @@ test "a spared line is left slack, but can be hauled by hand" {
   school.given([:move(0, 900)])
   school.advance(30s)
   expect school.paid_out(:stern_bank) == start + 2_000
-  expect school.mm_from(Vector { x: 0.0, y: 0.9 }) <= 5
+  expect school.mm_from(vector_of((0, 900))) <= 5
   school.given([:haul(:stern_bank, 500)])
   school.advance(5s)
   expect school.paid_out(:stern_bank) == start + 1_500
@@ -692,8 +677,6 @@ test "hold keeps a hull that hangs on two long lines where it is" {
   expect school.mm_from(held_at) <= 5 and school.mooring.tensions().all(tension => tension < 4_000)
 }
 
-type CalmSpeed = Int where 0 <= it <= 1_000
-
 // From the gangway's hinge. Lines of 60 m reach all these places, some of them beyond the anchors.
 type FarAlongMm = Int where -22_000 <= it <= 22_000
 type FarOutMm = Int where 3_000 <= it <= 36_000
@@ -702,10 +685,10 @@ type FarOutMm = Int where 3_000 <= it <= 36_000
 fn school_at(
   place: (FarAlongMm, FarOutMm),
   level: LevelMm,
-  current: (CalmSpeed, Bearing),
+  current: (SpeedUpTo1000, Bearing),
 ) -> School {
-  water = River { level: to_meters(level), current: current_of(current.0, current.1) }
-  position = Vector { x: to_meters(place.0), y: to_meters(place.1) }
+  water = river_of(level, current.0, current.1)
+  position = vector_of(place)
   lengths = tending.lengths_under([0.0; 4], position, water, [0.0; 4])
   winches = for_each_line(line => Winch(lengths[Int(line)], 60_000))
   School { mooring: Mooring(water, position, winches), orders: :manual([0; 4]), river_goal: water }
@@ -725,7 +708,7 @@ fn School.run_to_rest(edit self) {
 test "in a current of up to 1 m/s, the hull is held anywhere without strain, and comes home" (
   place: (FarAlongMm, FarOutMm),
   level: LevelMm,
-  current: (CalmSpeed, Bearing),
+  current: (SpeedUpTo1000, Bearing),
 ) {
   var school = school_at(place, level, current)
   school.given([:hold])
@@ -740,7 +723,7 @@ test "in a current of up to 1 m/s, three lines bring the hull near its berth fro
   spared: Line,
   place: (FarAlongMm, FarOutMm),
   level: LevelMm,
-  current: (CalmSpeed, Bearing),
+  current: (SpeedUpTo1000, Bearing),
 ) {
   var school = school_at(place, level, current)
   school.is_slipping[Int(spared)] = true
@@ -757,10 +740,10 @@ test "in a current of up to 1 m/s, no dragged anchor has tending strain a line o
   from_hull: (DraggedMm, DraggedMm),
   place: (FarAlongMm, FarOutMm),
   level: LevelMm,
-  current: (CalmSpeed, Bearing),
+  current: (SpeedUpTo1000, Bearing),
 ) {
   var school = school_at(place, level, current)
-  anchor = school.mooring.position + Vector { x: to_meters(from_hull.0), y: to_meters(from_hull.1) }
+  anchor = school.mooring.position + vector_of(from_hull)
   school.mooring = mooring.with_anchor_at(school.mooring, dragged, anchor)
   school.is_slipping[Int(dragged)] = true
   school.given([:move(0, 0), :relay(dragged)])
@@ -827,7 +810,9 @@ test "the boat tows the hull by a line that's too short, and a spared one gives 
   expect school.boat is none and not school.is_slipping[0] and school.stopped_by[0] is none
 }
 
-fn School.has_run_out(self, line: Line) -> Bool { @mooring.winches[Int(line)].on_drum_mm < 4_010 }
+fn School.is_at_reserved_turns(self, line: Line) -> Bool {
+  @mooring.winches[Int(line)].on_drum_mm < 4_010
+}
 
 // Whether the lines reach any place at this distance from `station`, at their usual tensions.
 fn School.reaches_within(self, meters: F64, station: Vector) -> Bool {
@@ -846,7 +831,7 @@ test "short lines take the hull as near its station as they reach, and bear noth
   spared: Line?,
   ordered: (AlongMm, OutMm),
   level: LevelMm,
-  current: (CalmSpeed, Bearing),
+  current: (SpeedUpTo1000, Bearing),
 ) {
   var school = if spared is some(line) { school_sparing([line]) } else { School() }
   for (line, spare) in cuts {
@@ -855,7 +840,7 @@ test "short lines take the hull as near its station as they reach, and bear noth
 
   school.given([:level(level), :current(current.0, current.1), :move(ordered.0, ordered.1)])
   school.run_to_rest()
-  station = Vector { x: to_meters(ordered.0), y: to_meters(ordered.1) }
+  station = vector_of(ordered)
   missed_by = (school.offset() - station).length()
   expect school.orders == :automatic(station)
   if spared is none and missed_by > 0.1 {
@@ -869,7 +854,10 @@ test "short lines take the hull as near its station as they reach, and bear noth
   unhindered.advance(20s)
   for i, line in Line.all {
     // The river itself can draw two opposite lines tight.
-    if not school.has_run_out(line) or school.has_run_out(line.opposite()) { continue }
+    if not school.is_at_reserved_turns(line) or school.is_at_reserved_turns(line.opposite()) {
+      continue
+    }
+
     expect school.mooring.tensions()[i] <= unhindered.mooring.tensions()[i] + 700
   }
 }

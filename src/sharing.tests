@@ -1,5 +1,6 @@
 import ./gangway
 import ./river { Bearing, LevelMm, SpeedMmPerSecond, current_of }
+import ./samples { river_of, vector_of }
 import ./school { AlongMm, OutMm }
 import ./site { to_meters }
 
@@ -35,9 +36,8 @@ test "the tensions balance the current, and neither load a spared line nor strai
   current: (SpeedMmPerSecond, Bearing),
   is_spared: [Bool; 4],
 ) {
-  water = River { level: to_meters(level), current: current_of(current.0, current.1) }
-  position = gangway.berth(water.level)
-    + Vector { x: to_meters(station.0), y: to_meters(station.1) }
+  water = river_of(level, current.0, current.1)
+  position = gangway.berth(water.level) + vector_of(station)
   tensions = tensions_for(position, water, is_spared)
   needs = tensions_for(position, water, [true; 4])
   var force = hull.drag(water.current)

@@ -1,6 +1,7 @@
 import ./gangway
 import ./mooring { Mooring }
 import ./river { Bearing, LevelMm, SpeedMmPerSecond, current_of }
+import ./samples { SpeedUpTo1000, river_of, vector_of }
 import ./school { AlongMm, OutMm }
 import ./winch { Winch }
 
@@ -18,7 +19,7 @@ test "the planned lengths hold the hull at its berth, with no line slack" (
   speed: SpeedMmPerSecond,
   bearing: Bearing,
 ) {
-  water = River { level: site.to_meters(level), current: current_of(speed, bearing) }
+  water = river_of(level, speed, bearing)
   berth = gangway.berth(water.level)
   lengths = lengths_for(berth, water)
   moored =
@@ -32,20 +33,17 @@ test "the pretension is given up at no station, whatever the river" (
   level: LevelMm,
   current: (SpeedMmPerSecond, Bearing),
 ) {
-  water = River { level: site.to_meters(level), current: current_of(current.0, current.1) }
-  position = gangway.berth(water.level)
-    + Vector { x: site.to_meters(station.0), y: site.to_meters(station.1) }
+  water = river_of(level, current.0, current.1)
+  position = gangway.berth(water.level) + vector_of(station)
   expect workable_tensions(position, water).all(tension => tension >= 2_000.0)
 }
-
-type CalmSpeed = Int where 0 <= it <= 1_000
 
 // A plan that's near the limit stalls too, since the lines bear a little more on the way.
 test "in a current of up to 1 m/s, no place has a plan that's near the tension limit" (
   level: LevelMm,
-  current: (CalmSpeed, Bearing),
+  current: (SpeedUpTo1000, Bearing),
 ) {
-  water = River { level: site.to_meters(level), current: current_of(current.0, current.1) }
+  water = river_of(level, current.0, current.1)
   for along in -30..=30 {
     for out in 3..=45 {
       position = Vector { x: F64(along), y: F64(out) }
