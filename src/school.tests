@@ -3,29 +3,39 @@ import ./samples {
 }
 import ./sharing
 
-fn School.given(edit self, commands: [Command]) {
-  for command in commands { expect @obey(command) is none }
+pub fn give(edit school: School, commands: [Command]) {
+  for command in commands { expect school.obey(command) is none }
 }
 
-fn School.mm_from(self, station: Vector) -> Int { site.to_mm((@offset() - station).length()) }
+pub fn mm_from(school: School, station: Vector) -> Int {
+  site.to_mm((school.offset() - station).length())
+}
 
-fn School.paid_out(self, line: Line) -> Int { @mooring.winches[Int(line)].paid_out_mm }
+pub fn paid_out(school: School, line: Line) -> Int { school.mooring.winches[Int(line)].paid_out_mm }
+
+pub fn held_line(school: School) -> Line? { school.held_line() }
+
+pub fn name_as_slipping(edit school: School, line: Line) { school.is_slipping[Int(line)] = true }
+
+pub fn drag_anchor_to(edit school: School, line: Line, anchor: Vector) {
+  school.mooring = mooring.with_anchor_at(school.mooring, line, anchor)
+}
 
 // How much longer the line is than the way to where its anchor was laid.
 fn School.mm_slack(self, line: Line) -> Int {
   span = line.span(line.charted_anchor(), @mooring.position, @mooring.river.level)
-  @paid_out(line) - site.to_mm(span.length())
+  paid_out(self, line) - site.to_mm(span.length())
 }
 
 test "the school keeps its berth as the river rises or falls and the current swings" {
   var school = School()
   level = each(0, 6_000)
-  school.given([:level(level)])
+  give(edit school, [:level(level)])
   for bearing in [40, -40, 180, 0] {
-    school.given([:current(2_000, bearing)])
+    give(edit school, [:current(2_000, bearing)])
     for _ in 0..101 {
       school.advance(1s)
-      expect school.mm_from(Vector.zero()) <= 5
+      expect mm_from(school, Vector.zero()) <= 5
       expect school.mooring.tensions().all(tension => 1_900 < tension < 15_000)
     }
   }
@@ -37,13 +47,13 @@ test "the school keeps its berth as the river rises or falls and the current swi
 test "a move reaches the farthest stations with every line taut" {
   var school = School()
   (along, out) = (each(-5_000, 5_000), each(-1_000, 5_000))
-  school.given([:move(along, out)])
+  give(edit school, [:move(along, out)])
   for _ in 0..90 {
     school.advance(1s)
     expect school.mooring.tensions().all(tension => 1_500 < tension < 6_000)
   }
 
-  expect school.mm_from(vector_of((along, out))) <= 2
+  expect mm_from(school, vector_of((along, out))) <= 2
 }
 
 test "the lines reach every station" (along: AlongMm, out: OutMm, level: LevelMm) {
@@ -54,25 +64,25 @@ test "the lines reach every station" (along: AlongMm, out: OutMm, level: LevelMm
 
 test "the school rides out a current that overloads its lines, and returns to its berth" {
   var school = School()
-  school.given([:current(3_000, each(60, 90, -60))])
+  give(edit school, [:current(3_000, each(60, 90, -60))])
   school.advance(120s)
   expect school.mooring.tensions().any(tension => tension > 20_000)
   expect school.stopped_by.has(:tension_limit)
   expect gangway.is_landed(school.offset())
-  school.given([:current(500, 0)])
+  give(edit school, [:current(500, 0)])
   school.advance(90s)
-  expect school.mm_from(Vector.zero()) <= 2 and school.stopped_by == [none; 4]
+  expect mm_from(school, Vector.zero()) <= 2 and school.stopped_by == [none; 4]
 }
 
 test "a dragging anchor is reported, and the winches make up for it" {
   var school = School()
   weak = each(Line.all)
-  school.given([:holding(weak, 1_000)])
+  give(edit school, [:holding(weak, 1_000)])
   school.advance(30s)
   expect Line.all.filter(line => school.is_slipping[Int(line)]) == [weak]
-  expect school.mm_from(Vector.zero()) <= 5
+  expect mm_from(school, Vector.zero()) <= 5
 
-  school.given([:holding(weak, 30_000), :pay(weak, 3_000)])
+  give(edit school, [:holding(weak, 30_000), :pay(weak, 3_000)])
   school.advance(30s)
   expect school.is_slipping[Int(weak)]
 }
@@ -80,26 +90,26 @@ test "a dragging anchor is reported, and the winches make up for it" {
 test "winches turn by hand, together, at 10 cm a second" {
   start = School()
   var school = copy start
-  school.given([:pay(:bow_bank, 255), :haul(:stern_river, 50)])
+  give(edit school, [:pay(:bow_bank, 255), :haul(:stern_river, 50)])
   school.advance(1s)
-  expect Line.all.map(line => school.paid_out(line) - start.paid_out(line)) == [100, 0, 0, -50]
+  expect Line.all.map(line => paid_out(school, line) - paid_out(start, line)) == [100, 0, 0, -50]
   school.advance(10s)
-  expect Line.all.map(line => school.paid_out(line) - start.paid_out(line)) == [255, 0, 0, -50]
+  expect Line.all.map(line => paid_out(school, line) - paid_out(start, line)) == [255, 0, 0, -50]
 }
 
 test "an order past either end of the drum is refused" {
   var school = School()
-  spare = 36_000 - school.paid_out(:stern_river)
+  spare = 36_000 - paid_out(school, :stern_river)
   expect school.obey(:pay(:stern_river, spare + 1)) == :limit(:reserved_turns)
   expect school.obey(:haul(:stern_river, 30_000)) == :limit(:end_of_line)
-  school.given([:pay(:stern_river, spare)])
+  give(edit school, [:pay(:stern_river, spare)])
   school.advance(90s)
   expect school.mooring.winches[3].on_drum_mm == 4_000
 }
 
 test "a haul by hand ends at the tension limit" {
   var school = School()
-  school.given([:haul(:bow_bank, 10_000)])
+  give(edit school, [:haul(:bow_bank, 10_000)])
   school.advance(60s)
   expect 19_800 < school.mooring.tensions()[0] <= 20_000
   expect school.stopped_by[0] == :tension_limit and school.orders == :manual([0; 4])
@@ -107,34 +117,34 @@ test "a haul by hand ends at the tension limit" {
 
 test "a move under way waits until the gangway is clear" {
   var school = School()
-  school.given([:move(0, 900), :level(3_000)])
+  give(edit school, [:move(0, 900), :level(3_000)])
   school.advance(3s)
-  school.given([:gangway_in_use])
+  give(edit school, [:gangway_in_use])
   boarded_at = school.offset()
   expect school.obey(each(:move(0, 0), :pay(:bow_bank, 1), :haul(:bow_bank, 1), :reset))
     == :gangway_in_use
   school.advance(60s)
-  expect 0.1 < boarded_at.y < 0.8 and school.mm_from(boarded_at) <= 2
-  school.given([:gangway_clear])
+  expect 0.1 < boarded_at.y < 0.8 and mm_from(school, boarded_at) <= 2
+  give(edit school, [:gangway_clear])
   school.advance(10s)
-  expect school.mm_from(vector_of((0, 900))) <= 2
+  expect mm_from(school, vector_of((0, 900))) <= 2
 }
 
 test "stop brakes the winches, and hold keeps the hull wherever the river has since put it" {
   var school = School()
   boarded_at = school.offset()
-  school.given([:gangway_in_use, :stop, :current(2_000, 0)])
+  give(edit school, [:gangway_in_use, :stop, :current(2_000, 0)])
   school.advance(40s)
   expect school.mooring.winches == School().mooring.winches
   drifted_to = school.offset()
-  school.given([:hold])
+  give(edit school, [:hold])
   school.advance(10s)
 
   // Until the gangway is clear, it's kept 5 cm back toward where boarding began.
-  expect drifted_to.x > 0.1 and school.mm_from(site.move_toward(drifted_to, boarded_at, 0.05)) <= 2
-  school.given([:gangway_clear])
+  expect drifted_to.x > 0.1 and mm_from(school, site.move_toward(drifted_to, boarded_at, 0.05)) <= 2
+  give(edit school, [:gangway_clear])
   school.advance(10s)
-  expect school.mm_from(drifted_to) <= 2
+  expect mm_from(school, drifted_to) <= 2
 }
 
 test "no run of commands breaks the simulation, or blames an anchor that's never overcome" (
@@ -152,9 +162,9 @@ test "no run of commands breaks the simulation, or blames an anchor that's never
 
 test "the simulation survives losing every anchor in a flood" {
   var school = School()
-  for line in Line.all { school.given([:holding(line, 0)]) }
+  for line in Line.all { give(edit school, [:holding(line, 0)]) }
 
-  school.given([:current(3_000, each(0, -90)), :level(6_000)])
+  give(edit school, [:current(3_000, each(0, -90)), :level(6_000)])
   school.advance(10m)
   expect not gangway.is_landed(school.offset()) and school.is_slipping == [true; 4]
 }
@@ -167,7 +177,7 @@ fn boarded_after(history: [(Command, Duration)]) -> School {
     school.advance(time)
   }
 
-  school.given([:gangway_in_use, :hold])
+  give(edit school, [:gangway_in_use, :hold])
   school
 }
 
@@ -176,7 +186,7 @@ fn expect_hull_stays_still_after(history: [(Command, Duration)]) {
   boarded_at = school.offset()
   for _ in 0..120 {
     school.advance(1s)
-    expect school.mm_from(boarded_at) <= 100
+    expect mm_from(school, boarded_at) <= 100
   }
 }
 
@@ -198,15 +208,15 @@ test "the hull stays still whichever line was slack or tight" {
 
 // Runs for `time`, and returns how far the winches themselves took the hull beyond 5 cm from
 // `station`. Each step is also taken with the brakes on, to see what the river would have done.
-fn School.mm_shifted_by_winches(edit self, station: Vector, time: Duration) -> Int {
+pub fn mm_shifted_by_winches(edit school: School, station: Vector, time: Duration) -> Int {
   var shift = 0.0
   for _ in 0..time.ms() / 100 {
-    var braked = copy self
-    braked.given([:stop])
+    var braked = copy school
+    give(edit braked, [:stop])
     braked.step()
-    @step()
+    school.step()
     excused = max((braked.offset() - station).length(), 0.05)
-    shift += max((@offset() - station).length() - excused, 0.0)
+    shift += max((school.offset() - station).length() - excused, 0.0)
   }
 
   site.to_mm(shift)
@@ -217,12 +227,12 @@ test "a current that swings while slack is taken up shifts the hull, but the win
     boarded_after([(:hold, 60s), (:current(2_221, -159), 1s), (:pay(:stern_bank, 8_991), 32s)])
   boarded_at = school.offset()
   var braked = copy school
-  braked.given([:stop])
+  give(edit braked, [:stop])
   braked.advance(10s)
-  expect school.mm_shifted_by_winches(boarded_at, 10s) == 0
-  expect 1_000 < school.mm_from(boarded_at) < braked.mm_from(boarded_at)
-  expect school.mm_shifted_by_winches(boarded_at, 90s) == 0
-  expect school.mm_from(boarded_at) <= 2
+  expect mm_shifted_by_winches(edit school, boarded_at, 10s) == 0
+  expect 1_000 < mm_from(school, boarded_at) < mm_from(braked, boarded_at)
+  expect mm_shifted_by_winches(edit school, boarded_at, 90s) == 0
+  expect mm_from(school, boarded_at) <= 2
 }
 
 // This drags bow_river's anchor and then pays out its line, so that the drag hides some slack.
@@ -252,16 +262,16 @@ test "slack that a dragged anchor hides doesn't let the winches shift the hull u
   var school = boarded_after(history)
   boarded_at = school.offset()
   for swing in swings {
-    school.given([swing])
+    give(edit school, [swing])
     for _ in 0..400 {
       school.step()
-      expect school.mm_from(boarded_at) <= 50
+      expect mm_from(school, boarded_at) <= 50
     }
   }
 
   // The winches weren't just stopped. They've taken up the slack and brought the hull back.
   // A line opposite a spared one bears nothing, so it's as slack as the hull is off its station.
-  expect school.mm_from(boarded_at) <= 5
+  expect mm_from(school, boarded_at) <= 5
   expect Line.all.all(line => school.is_slipping[Int(line)] or school.mm_slack(line) <= 5)
 }
 
@@ -270,9 +280,9 @@ test "repeating hold doesn't let the winches walk the hull away under the gangwa
   boarded_at = school.offset()
   repeated: List<Command> = each([:hold], [:stop, :hold])
   for _ in 0..120 {
-    school.given(repeated)
+    give(edit school, repeated)
     school.advance(1s)
-    expect school.mm_from(boarded_at) <= 50
+    expect mm_from(school, boarded_at) <= 50
   }
 }
 
@@ -291,8 +301,8 @@ test "only the river shifts the hull under the gangway, whatever the lines and t
     (:pay(slack.0, slack.1), 40s),
   ])
   boarded_at = school.offset()
-  school.given([:current(second.0, second.1), :level(level)])
-  expect school.mm_shifted_by_winches(boarded_at, 60s) == 0
+  give(edit school, [:current(second.0, second.1), :level(level)])
+  expect mm_shifted_by_winches(edit school, boarded_at, 60s) == 0
 }
 
 // How far from `boarded_at` the winches are free to take the hull, in meters.
@@ -309,7 +319,7 @@ test "no command lets the winches take the hull any farther from where boarding 
 ) {
   var school = boarded_after([(:holding(weak.0, weak.1), 10s), (:pay(slack.0, slack.1), 20s)])
   boarded_at = school.offset()
-  school.given([:current(current.0, current.1)])
+  give(edit school, [:current(current.0, current.1)])
   for command in commands {
     if command is :gangway_clear { continue }
     school.advance(3s)
@@ -327,11 +337,11 @@ test "an anchor is named once it has dragged 25 cm and never before 5 cm, in any
   is_braked: Bool,
 ) {
   var school = School()
-  school.given([:move(station.0, station.1), :level(level), :current(current.0, current.1)])
+  give(edit school, [:move(station.0, station.1), :level(level), :current(current.0, current.1)])
   school.advance(60s)
-  if is_braked { school.given([:stop]) }
+  if is_braked { give(edit school, [:stop]) }
   for line in Line.all {
-    if holdings[Int(line)] is some(holding) { school.given([:holding(line, holding)]) }
+    if holdings[Int(line)] is some(holding) { give(edit school, [:holding(line, holding)]) }
   }
 
   for _ in 0..600 {
@@ -346,10 +356,10 @@ test "an anchor is named once it has dragged 25 cm and never before 5 cm, in any
 
 test "an anchor that gives way is named within half a minute, at any level and in any current" {
   var school = School()
-  school.given([:level(each(0, 6_000)), :current(2_000, each(0, 90, 180, -90))])
+  give(edit school, [:level(each(0, 6_000)), :current(2_000, each(0, 90, 180, -90))])
   school.advance(400s)
   weak = each(Line.all)
-  school.given([:holding(weak, 1_000)])
+  give(edit school, [:holding(weak, 1_000)])
   school.advance(30s)
   expect Line.all.filter(line => school.is_slipping[Int(line)]) == [weak]
 }
@@ -363,20 +373,20 @@ test "in a current of up to 2 m/s, tending ends at the station with 2 kN on ever
   current: (SpeedUpTo2000, Bearing),
 ) {
   var school = School()
-  for line in Line.all { school.given([:holding(line, 1_000_000)]) }
+  for line in Line.all { give(edit school, [:holding(line, 1_000_000)]) }
 
-  school.given([:haul(tight, 2_000), :pay(slack.0, slack.1)])
-  school.given([:level(level), :current(storm.0, storm.1)])
+  give(edit school, [:haul(tight, 2_000), :pay(slack.0, slack.1)])
+  give(edit school, [:level(level), :current(storm.0, storm.1)])
   school.advance(70s)
-  school.given([:move(station.0, station.1), :current(current.0, current.1)])
+  give(edit school, [:move(station.0, station.1), :current(current.0, current.1)])
   school.advance(340s)
-  expect school.mm_from(vector_of(station)) <= 2
+  expect mm_from(school, vector_of(station)) <= 2
   expect school.mooring.tensions().all(tension => 1_980 <= tension <= 20_000)
 }
 
 test "a cross-current that overloads two lines leaves the other two slack, until it eases" {
   var school = School()
-  school.given([:current(3_000, 90)])
+  give(edit school, [:current(3_000, 90)])
   school.advance(120s)
   tensions = school.mooring.tensions()
   for line in [Line.bow_bank, :stern_bank] {
@@ -384,27 +394,27 @@ test "a cross-current that overloads two lines leaves the other two slack, until
   }
 
   expect [Line.bow_river, :stern_river].all(line => tensions[Int(line)] == 0)
-  school.given([:current(2_000, 90)])
+  give(edit school, [:current(2_000, 90)])
   school.advance(60s)
   expect school.mooring.tensions().all(tension => 1_980 <= tension <= 20_000)
 }
 
 // Drags these anchors by hand until they're named, makes their ground good, and tends the berth.
-fn school_sparing(lines: [Line]) -> School {
+pub fn school_sparing(lines: [Line]) -> School {
   var school = School()
-  for line in lines { school.given([:holding(line, 1_000), :haul(line, 400)]) }
+  for line in lines { give(edit school, [:holding(line, 1_000), :haul(line, 400)]) }
 
   school.advance(10s)
-  for line in lines { school.given([:holding(line, 30_000)]) }
+  for line in lines { give(edit school, [:holding(line, 30_000)]) }
 
-  school.given([:move(0, 0)])
+  give(edit school, [:move(0, 0)])
   school.advance(10s)
   expect Line.all.filter(line => school.is_slipping[Int(line)]) == lines
   school
 }
 
-fn School.blocked_by_slipping(self) -> List<Line> {
-  Line.all.filter(line => @stopped_by[Int(line)] == :slipping)
+pub fn blocked_by_slipping(school: School) -> List<Line> {
+  Line.all.filter(line => school.stopped_by[Int(line)] == :slipping)
 }
 
 test "sparing keeps the station with little on a spared line, or else says which is too long" (
@@ -415,14 +425,14 @@ test "sparing keeps the station with little on a spared line, or else says which
 ) {
   lines = Line.all.filter(line => line == spared.0 or line == spared.1)
   var school = school_sparing(lines)
-  school.given([:level(level), :current(current.0, current.1), :move(station.0, station.1)])
+  give(edit school, [:level(level), :current(current.0, current.1), :move(station.0, station.1)])
   for _ in 0..420 {
     before = copy school
     school.advance(1s)
-    expect lines.all(line => school.paid_out(line) >= before.paid_out(line))
+    expect lines.all(line => paid_out(school, line) >= paid_out(before, line))
   }
 
-  missed_by = school.mm_from(vector_of(station))
+  missed_by = mm_from(school, vector_of(station))
   needs = sharing.tensions_for(school.mooring.position, school.mooring.river, [true; 4])
   for i, tension in school.mooring.tensions() {
     need = site.nearest_int(needs[i])
@@ -434,18 +444,18 @@ test "sparing keeps the station with little on a spared line, or else says which
     }
   }
 
-  if school.blocked_by_slipping().is_empty() {
+  if blocked_by_slipping(school).is_empty() {
     expect missed_by <= 50
   } else {
     expect missed_by >= 20
   }
 
-  expect school.blocked_by_slipping().all(line => lines.has(line))
+  expect blocked_by_slipping(school).all(line => lines.has(line))
 }
 
 test "one spared line isn't loaded because another is too long for the station" {
   var school = school_sparing([:bow_bank, :bow_river])
-  school.given([:level(5_339), :current(400, 2), :move(4_000, 4_000)])
+  give(edit school, [:level(5_339), :current(400, 2), :move(4_000, 4_000)])
   school.advance(400s)
   expect school.stopped_by[0] == :slipping
     and school.mooring.tensions().all(tension => tension < 400)
@@ -454,143 +464,148 @@ test "one spared line isn't loaded because another is too long for the station" 
 test "with an anchor lost, tending holds the hull about as near as the brakes would" {
   var school = School()
   (along, out) = each((0, 0), (4_000, 4_000), (-4_000, -1_000))
-  school.given([:move(along, out), :current(1_000, each(0, 150))])
+  give(edit school, [:move(along, out), :current(1_000, each(0, 150))])
   school.advance(70s)
   lost = each(Line.all)
-  school.given([:holding(lost, 0)])
+  give(edit school, [:holding(lost, 0)])
   while not school.is_slipping[Int(lost)] { school.step() }
 
   var braked = copy school
-  braked.given([:stop])
+  give(edit braked, [:stop])
   braked.advance(200s)
   school.advance(200s)
   station = vector_of((along, out))
-  expect school.mm_from(station) <= braked.mm_from(station) + 300
+  expect mm_from(school, station) <= mm_from(braked, station) + 300
   expect school.mooring.tensions().all(tension => tension <= 10_000)
 }
 
 test "in still water, a spared line is blocked if it would have to tow the hull" {
   var school = school_sparing([:bow_bank])
-  school.given([:current(0, 0), :move(3_000, 3_000)])
+  give(edit school, [:current(0, 0), :move(3_000, 3_000)])
   school.advance(60s)
-  expect school.mm_from(vector_of((3_000, 3_000))) <= 5 and school.blocked_by_slipping().is_empty()
-  school.given([:move(-3_000, -1_000)])
+  expect mm_from(school, vector_of((3_000, 3_000))) <= 5 and blocked_by_slipping(school).is_empty()
+  give(edit school, [:move(-3_000, -1_000)])
   school.advance(120s)
-  expect school.blocked_by_slipping() == [:bow_bank]
+  expect blocked_by_slipping(school) == [:bow_bank]
 }
 
 test "a spared line is left slack, but can be hauled by hand" {
   var school = school_sparing([:stern_bank])
-  start = school.paid_out(:stern_bank)
-  school.given([:pay(:stern_bank, 2_000)])
+  start = paid_out(school, :stern_bank)
+  give(edit school, [:pay(:stern_bank, 2_000)])
   school.advance(20s)
-  school.given([:move(0, 900)])
+  give(edit school, [:move(0, 900)])
   school.advance(30s)
-  expect school.paid_out(:stern_bank) == start + 2_000
-  expect school.mm_from(vector_of((0, 900))) <= 5
-  school.given([:haul(:stern_bank, 500)])
+  expect paid_out(school, :stern_bank) == start + 2_000
+  expect mm_from(school, vector_of((0, 900))) <= 5
+  give(edit school, [:haul(:stern_bank, 500)])
   school.advance(5s)
-  expect school.paid_out(:stern_bank) == start + 1_500
+  expect paid_out(school, :stern_bank) == start + 1_500
 }
 
 test "an anchor that slips under the gangway is spared without shifting the hull" {
   var school = School()
   weak = each(Line.all)
-  school.given([:gangway_in_use, :holding(weak, 1_000)])
+  give(edit school, [:gangway_in_use, :holding(weak, 1_000)])
   for _ in 0..300 {
     school.step()
-    expect school.mm_from(Vector.zero()) <= 50
+    expect mm_from(school, Vector.zero()) <= 50
   }
 
   expect school.is_slipping[Int(weak)] and school.mooring.tensions()[Int(weak)] < 500
 }
 
-fn School.mm_dragged(self, line: Line) -> Int { mooring.mm_dragged(@mooring, line) }
+pub fn mm_dragged(school: School, line: Line) -> Int { mooring.mm_dragged(school.mooring, line) }
 
 // The boat has just got hold of bow_bank's anchor, which has dragged well over a meter.
 fn school_relaying() -> School {
   var school = School()
-  school.given([:holding(:bow_bank, 0), :current(1_000, 0)])
+  give(edit school, [:holding(:bow_bank, 0), :current(1_000, 0)])
   school.advance(100s)
-  school.given([:relay(:bow_bank)])
+  give(edit school, [:relay(:bow_bank)])
   school.advance(60s)
   school
 }
 
 test "the boat takes a minute to reach its anchor, and carries it back at 5 cm a second" {
   var school = school_sparing([:stern_bank])
-  dragged = school.mm_dragged(:stern_bank)
-  school.given([:relay(:stern_bank)])
+  dragged = mm_dragged(school, :stern_bank)
+  give(edit school, [:relay(:stern_bank)])
   school.advance(30s)
-  school.given([:relay(:stern_bank)])
+  give(edit school, [:relay(:stern_bank)])
   school.advance(30s)
-  expect school.mm_dragged(:stern_bank) == dragged and school.mooring.tensions()[2] < 50
+  expect mm_dragged(school, :stern_bank) == dragged and school.mooring.tensions()[2] < 50
   school.advance(4s)
-  expect school.mm_dragged(:stern_bank) == dragged - 200 and school.is_slipping[2]
+  expect mm_dragged(school, :stern_bank) == dragged - 200 and school.is_slipping[2]
 
   // The winches tend its line meanwhile.
   expect school.mooring.tensions().all(tension => tension > 1_900)
-  expect school.mm_from(Vector.zero()) <= 5
+  expect mm_from(school, Vector.zero()) <= 5
   school.advance(4s)
-  expect school.boat is none and not school.is_slipping[2] and school.mm_dragged(:stern_bank) == 0
+  expect school.boat is none and not school.is_slipping[2] and mm_dragged(school, :stern_bank) == 0
 }
 
 test "relay keeps an automatic station, and otherwise holds the hull where it is" {
   var school = school_sparing([:stern_bank])
-  school.given([:move(0, 900), :relay(:stern_bank)])
+  give(edit school, [:move(0, 900), :relay(:stern_bank)])
   expect school.orders == :automatic(Vector { x: 0.0, y: 0.9 })
   school.advance(3s)
-  school.given([:pay(:bow_bank, 1_000), :relay(:stern_bank)])
+  give(edit school, [:pay(:bow_bank, 1_000), :relay(:stern_bank)])
   expect school.orders == :automatic(school.offset()) and school.offset().y > 0.1
 }
 
 test "taking over by hand calls the boat off, and leaves its anchor named where it has got to" {
   var school = school_relaying()
-  school.given([:holding(:bow_bank, 30_000)])
+  give(edit school, [:holding(:bow_bank, 30_000)])
   school.advance(5s)
-  dragged = school.mm_dragged(:bow_bank)
-  school.given([each(:stop, :pay(:bow_river, 10), :haul(:bow_river, 10))])
+  dragged = mm_dragged(school, :bow_bank)
+  give(edit school, [each(:stop, :pay(:bow_river, 10), :haul(:bow_river, 10))])
   school.advance(10s)
-  expect school.boat is none and school.is_slipping[0] and school.mm_dragged(:bow_bank) == dragged
+  expect school.boat is none and school.is_slipping[0] and mm_dragged(school, :bow_bank) == dragged
 }
 
 test "a reset calls the boat off, but a move, a hold or a refused order doesn't" {
   var school = school_relaying()
-  school.given([:move(0, 900), :hold])
+  give(edit school, [:move(0, 900), :hold])
   expect school.obey(:pay(:bow_bank, 40_000)) == :limit(:reserved_turns)
   expect school.obey(:haul(:bow_bank, 40_000)) == :limit(:end_of_line)
-  expect school.held_line() == :bow_bank
-  school.given([:reset])
+  expect held_line(school) == :bow_bank
+  give(edit school, [:reset])
   expect school == School()
 }
 
 test "an anchor that the boat holds stays still while the gangway is in use" {
   var school = school_relaying()
   school.advance(5s)
-  school.given([:gangway_in_use])
-  (dragged, boarded_at) = (school.mm_dragged(:bow_bank), school.offset())
+  give(edit school, [:gangway_in_use])
+  (dragged, boarded_at) = (mm_dragged(school, :bow_bank), school.offset())
   for _ in 0..300 {
     school.step()
-    expect school.mm_dragged(:bow_bank) == dragged and school.mm_from(boarded_at) <= 50
+    expect mm_dragged(school, :bow_bank) == dragged and mm_from(school, boarded_at) <= 50
   }
 
-  school.given([:gangway_clear])
+  give(edit school, [:gangway_clear])
   school.advance(1s)
-  expect school.mm_dragged(:bow_bank) == dragged - 50
+  expect mm_dragged(school, :bow_bank) == dragged - 50
 }
 
 test "the boat waits while the river overloads its line, and then finishes" {
   var school = School()
-  school.given([:holding(:bow_bank, 1_000), :haul(:bow_bank, 5_000)])
+  give(edit school, [:holding(:bow_bank, 1_000), :haul(:bow_bank, 5_000)])
   school.advance(50s)
-  school.given([:holding(:bow_bank, 30_000), :move(0, 0), :current(3_000, 80), :relay(:bow_bank)])
+  give(edit school, [
+    :holding(:bow_bank, 30_000),
+    :move(0, 0),
+    :current(3_000, 80),
+    :relay(:bow_bank),
+  ])
   school.advance(120s)
-  dragged = school.mm_dragged(:bow_bank)
+  dragged = mm_dragged(school, :bow_bank)
   school.advance(20s)
-  expect school.mooring.tensions()[0] > 20_000 and school.mm_dragged(:bow_bank) == dragged
-  school.given([:current(500, 0)])
+  expect school.mooring.tensions()[0] > 20_000 and mm_dragged(school, :bow_bank) == dragged
+  give(edit school, [:current(500, 0)])
   school.advance(200s)
-  expect school.is_slipping == [false; 4] and school.mm_from(Vector.zero()) <= 5
+  expect school.is_slipping == [false; 4] and mm_from(school, Vector.zero()) <= 5
 }
 
 // Commands that often weaken an anchor or send the boat, each with a wait.
@@ -602,7 +617,7 @@ test "whatever the commands, spared lines, alarms and the boat keep their rules"
   repairs: [(Repair, WaitSeconds); 6],
 ) {
   var school = school_sparing([start])
-  school.given([:relay(start)])
+  give(edit school, [:relay(start)])
   school.advance(55s)
   for (repair, seconds) in repairs {
     _ = school.obey(match repair {
@@ -619,12 +634,12 @@ test "whatever the commands, spared lines, alarms and the boat keep their rules"
       expect school.boat is none or school.orders is :automatic(_)
       for i, line in Line.all {
         if not before.is_slipping[i] { continue }
-        if not school.is_slipping[i] { expect school.mm_dragged(line) == 0 }
-        if before.held_line() == line {
-          moved = before.mm_dragged(line) - school.mm_dragged(line)
+        if not school.is_slipping[i] { expect mm_dragged(school, line) == 0 }
+        if held_line(before) == line {
+          moved = mm_dragged(before, line) - mm_dragged(school, line)
           expect 0 <= moved <= if before.is_gangway_in_use() { 0 } else { 5 }
         } else if before.orders is :automatic(_) {
-          expect school.paid_out(line) >= before.paid_out(line)
+          expect paid_out(school, line) >= paid_out(before, line)
         }
       }
     }
@@ -633,29 +648,36 @@ test "whatever the commands, spared lines, alarms and the boat keep their rules"
 
 test "the line that the boat carries is paid out, though another keeps the hull off its station" {
   var school = School()
-  school.given([:current(2_000, -126), :holding(:bow_river, 0), :holding(:stern_river, 0)])
+  give(edit school, [:current(2_000, -126), :holding(:bow_river, 0), :holding(:stern_river, 0)])
   school.advance(90s)
-  school.given([:holding(:bow_river, 30_000), :holding(:stern_river, 30_000), :relay(:bow_river)])
+  give(edit school, [
+    :holding(:bow_river, 30_000),
+    :holding(:stern_river, 30_000),
+    :relay(:bow_river),
+  ])
   school.advance(60s)
   while school.boat is not none {
     school.advance(1s)
     expect school.mooring.tensions().all(tension => tension < 14_000)
   }
 
-  expect school.blocked_by_slipping() == [:stern_river]
+  expect blocked_by_slipping(school) == [:stern_river]
 }
 
 // Pays out four long lines, so that the current takes the hull out from among its anchors. Each is
 // left a meter to spare, since tending pays a line out to ease it.
 fn school_adrift(speed: SpeedMmPerSecond, bearing: Bearing) -> School {
   var school = School()
-  school.given([:current(speed, bearing)])
+  give(edit school, [:current(speed, bearing)])
   for line in Line.all {
-    school.given([:length(line, 60_000), :pay(line, HandTurnMm(55_000 - school.paid_out(line)))])
+    give(edit school, [
+      :length(line, 60_000),
+      :pay(line, HandTurnMm(55_000 - paid_out(school, line))),
+    ])
   }
 
   school.advance(350s)
-  expect school.mm_from(Vector.zero()) > 25_000
+  expect mm_from(school, Vector.zero()) > 25_000
   school
 }
 
@@ -663,26 +685,26 @@ test "a hull that long lines have let out from among its anchors is brought back
   (bearing, later_speed, later_bearing): (Bearing, SpeedMmPerSecond, Bearing) =
     each((0, 500, 0), (90, 0, 0), (45, 2_000, -135), (-150, 200, 120))
   var school = school_adrift(500, bearing)
-  school.given([:current(later_speed, later_bearing), :move(0, 0)])
+  give(edit school, [:current(later_speed, later_bearing), :move(0, 0)])
   school.advance(900s)
-  expect school.mm_from(Vector.zero()) <= 2
+  expect mm_from(school, Vector.zero()) <= 2
   expect school.mooring.tensions().all(tension => 1_980 <= tension <= 20_000)
 }
 
 test "hold keeps a hull that hangs on two long lines where it is" {
   var school = school_adrift(1_000, each(0, 45))
   held_at = school.offset()
-  school.given([:hold])
+  give(edit school, [:hold])
   school.advance(500s)
-  expect school.mm_from(held_at) <= 5 and school.mooring.tensions().all(tension => tension < 4_000)
+  expect mm_from(school, held_at) <= 5 and school.mooring.tensions().all(tension => tension < 4_000)
 }
 
 // From the gangway's hinge. Lines of 60 m reach all these places, some of them beyond the anchors.
-type FarAlongMm = Int where -22_000 <= it <= 22_000
-type FarOutMm = Int where 3_000 <= it <= 36_000
+pub type FarAlongMm = Int where -22_000 <= it <= 22_000
+pub type FarOutMm = Int where 3_000 <= it <= 36_000
 
 // A school that's been let out to this place by hand, on long lines that only just reach it.
-fn school_at(
+pub fn school_at(
   place: (FarAlongMm, FarOutMm),
   level: LevelMm,
   current: (SpeedUpTo1000, Bearing),
@@ -696,12 +718,14 @@ fn school_at(
 
 // Runs until the winches and the boat have come to rest, or for half an hour. In almost still
 // water, a hull on a spared line never quite rests.
-fn School.run_to_rest(edit self) {
+pub fn run_to_rest(edit school: School) {
   for _ in 0..180 {
-    before = copy self
-    @advance(10s)
-    has_moved = Line.all.any(line => (@paid_out(line) - before.paid_out(line)).abs() > 2)
-    if not has_moved and @boat is none and @mooring.river == before.mooring.river { return }
+    before = copy school
+    school.advance(10s)
+    has_moved = Line.all.any(line => (paid_out(school, line) - paid_out(before, line)).abs() > 2)
+    if not has_moved and school.boat is none and school.mooring.river == before.mooring.river {
+      return
+    }
   }
 }
 
@@ -711,12 +735,12 @@ test "in a current of up to 1 m/s, the hull is held anywhere without strain, and
   current: (SpeedUpTo1000, Bearing),
 ) {
   var school = school_at(place, level, current)
-  school.given([:hold])
+  give(edit school, [:hold])
   school.advance(30s)
   expect school.mooring.tensions().all(tension => tension < 18_000)
-  school.given([:move(0, 0)])
-  school.run_to_rest()
-  expect school.mm_from(Vector.zero()) <= 2 and school.stopped_by == [none; 4]
+  give(edit school, [:move(0, 0)])
+  run_to_rest(edit school)
+  expect mm_from(school, Vector.zero()) <= 2 and school.stopped_by == [none; 4]
 }
 
 test "in a current of up to 1 m/s, three lines bring the hull near its berth from anywhere" (
@@ -726,10 +750,10 @@ test "in a current of up to 1 m/s, three lines bring the hull near its berth fro
   current: (SpeedUpTo1000, Bearing),
 ) {
   var school = school_at(place, level, current)
-  school.is_slipping[Int(spared)] = true
-  school.given([:move(0, 0)])
-  school.run_to_rest()
-  expect school.mm_from(Vector.zero()) <= 5_000
+  name_as_slipping(edit school, spared)
+  give(edit school, [:move(0, 0)])
+  run_to_rest(edit school)
+  expect mm_from(school, Vector.zero()) <= 5_000
   expect school.mooring.tensions().all(tension => tension < 10_000)
 }
 
@@ -744,60 +768,62 @@ test "in a current of up to 1 m/s, no dragged anchor has tending strain a line o
 ) {
   var school = school_at(place, level, current)
   anchor = school.mooring.position + vector_of(from_hull)
-  school.mooring = mooring.with_anchor_at(school.mooring, dragged, anchor)
-  school.is_slipping[Int(dragged)] = true
-  school.given([:move(0, 0), :relay(dragged)])
-  mm_to_carry = school.mm_dragged(dragged)
+  drag_anchor_to(edit school, dragged, anchor)
+  name_as_slipping(edit school, dragged)
+  give(edit school, [:move(0, 0), :relay(dragged)])
+  mm_to_carry = mm_dragged(school, dragged)
   for _ in 0..16 {
     school.advance(10s)
     expect school.mooring.tensions().all(tension => tension < 19_500)
   }
 
   // The boat has had hold of the anchor for 100 seconds.
-  expect school.mm_dragged(dragged) <= max(mm_to_carry - 4_900, 0)
+  expect mm_dragged(school, dragged) <= max(mm_to_carry - 4_900, 0)
 }
 
 // Cuts the line back so that no more of it can be paid out.
 fn School.cut_short(edit self, line: Line) {
-  @given([:length(line, FullLengthMm(@paid_out(line) + 4_000))])
+  give(edit self, [:length(line, FullLengthMm(paid_out(self, line) + 4_000))])
 }
 
 test "tending stops at a short line's reserved turns, and carries on once it's longer" {
   var school = School()
   short = each(Line.bow_river, :stern_river)
   school.cut_short(short)
-  school.given([:level(6_000)])
+  give(edit school, [:level(6_000)])
   school.advance(450s)
   expect school.mooring.winches[Int(short)].on_drum_mm == 4_000
   expect school.stopped_by[Int(short)] == :reserved_turns and school.is_slipping == [false; 4]
   expect not school.reaches_within(school.offset().length() - 0.05, Vector.zero())
   expect school.mooring.tensions().all(tension => tension < 3_000)
-  school.given([:length(short, 40_000)])
+  give(edit school, [:length(short, 40_000)])
   school.advance(30s)
-  expect school.mm_from(Vector.zero()) <= 2 and school.stopped_by == [none; 4]
+  expect mm_from(school, Vector.zero()) <= 2 and school.stopped_by == [none; 4]
 }
 
 test "a spared line gives way to an opposite that's too short for the station" {
   var school = school_sparing([:bow_bank])
-  school.given([:level(6_000)])
+  give(edit school, [:level(6_000)])
   var sound = copy school
   sound.advance(450s)
   school.cut_short(:stern_river)
   school.advance(450s)
   expect school.stopped_by[3] == :reserved_turns
-  expect school.paid_out(:bow_bank) > sound.paid_out(:bow_bank) + 100
+  expect paid_out(school, :bow_bank) > paid_out(sound, :bow_bank) + 100
   expect school.mooring.tensions()[0] < 6_000
 }
 
 test "the boat tows the hull by a line that's too short, and a spared one gives way" {
   var school = School()
   dragged: List<Line> = each([:bow_bank], [:bow_bank, :stern_river])
-  for line in dragged { school.given([:holding(line, 1_000), :haul(line, 4_000)]) }
+  for line in dragged {
+    give(edit school, [:holding(line, 1_000), :haul(line, 4_000)])
+  }
 
   school.advance(50s)
-  for line in dragged { school.given([:holding(line, 30_000)]) }
+  for line in dragged { give(edit school, [:holding(line, 30_000)]) }
 
-  school.given([:move(0, 0), :relay(:bow_bank)])
+  give(edit school, [:move(0, 0), :relay(:bow_bank)])
   school.cut_short(:bow_bank)
   for _ in 0..2_000 {
     school.step()
@@ -805,7 +831,7 @@ test "the boat tows the hull by a line that's too short, and a spared one gives 
   }
 
   expect school.stopped_by[0] == :reserved_turns and school.boat is none
-  school.given([:length(:bow_bank, 40_000)])
+  give(edit school, [:length(:bow_bank, 40_000)])
   school.advance(120s)
   expect school.boat is none and not school.is_slipping[0] and school.stopped_by[0] is none
 }
@@ -835,11 +861,11 @@ test "short lines take the hull as near its station as they reach, and bear noth
 ) {
   var school = if spared is some(line) { school_sparing([line]) } else { School() }
   for (line, spare) in cuts {
-    school.given([:length(line, FullLengthMm(school.paid_out(line) + 4_000 + spare))])
+    give(edit school, [:length(line, FullLengthMm(paid_out(school, line) + 4_000 + spare))])
   }
 
-  school.given([:level(level), :current(current.0, current.1), :move(ordered.0, ordered.1)])
-  school.run_to_rest()
+  give(edit school, [:level(level), :current(current.0, current.1), :move(ordered.0, ordered.1)])
+  run_to_rest(edit school)
   station = vector_of(ordered)
   missed_by = (school.offset() - station).length()
   expect school.orders == :automatic(station)
@@ -850,7 +876,7 @@ test "short lines take the hull as near its station as they reach, and bear noth
 
   // The usual tensions are those that hold the hull in the same place with line to spare.
   var unhindered = copy school
-  unhindered.given(Line.all.map(line => Command.length(line, 60_000)) + [:hold])
+  give(edit unhindered, Line.all.map(line => Command.length(line, 60_000)) + [:hold])
   unhindered.advance(20s)
   for i, line in Line.all {
     // The river itself can draw two opposite lines tight.
@@ -865,10 +891,10 @@ test "short lines take the hull as near its station as they reach, and bear noth
 test "the station gives way to a short line only once the gangway is clear" {
   var school = School()
   school.cut_short(:bow_river)
-  school.given([:gangway_in_use, :level(6_000)])
-  expect school.mm_shifted_by_winches(Vector.zero(), 420s) == 0
-  expect school.mm_from(Vector.zero()) < 900 and school.stopped_by[1] == :reserved_turns
-  school.given([:gangway_clear])
+  give(edit school, [:gangway_in_use, :level(6_000)])
+  expect mm_shifted_by_winches(edit school, Vector.zero(), 420s) == 0
+  expect mm_from(school, Vector.zero()) < 900 and school.stopped_by[1] == :reserved_turns
+  give(edit school, [:gangway_clear])
   school.advance(60s)
   expect school.mooring.tensions().all(tension => tension < 3_000)
   expect school.stopped_by[1] == :reserved_turns
@@ -876,14 +902,14 @@ test "the station gives way to a short line only once the gangway is clear" {
 
 test "a line that has run out is relieved while spared ones keep the hull off its station" {
   var school = School()
-  school.given([:holding(:bow_bank, 1_000), :holding(:bow_river, 0)])
+  give(edit school, [:holding(:bow_bank, 1_000), :holding(:bow_river, 0)])
   school.advance(40s)
-  school.given([:holding(:bow_bank, 30_000), :holding(:bow_river, 30_000)])
-  school.given([:move(5_000, 5_000), :level(0)])
+  give(edit school, [:holding(:bow_bank, 30_000), :holding(:bow_river, 30_000)])
+  give(edit school, [:move(5_000, 5_000), :level(0)])
   school.advance(120s)
-  school.given([:current(1_000, 90), :move(5_000, -1_000)])
+  give(edit school, [:current(1_000, 90), :move(5_000, -1_000)])
   school.advance(300s)
-  expect school.blocked_by_slipping() == [:bow_bank, :bow_river]
+  expect blocked_by_slipping(school) == [:bow_bank, :bow_river]
     and school.mooring.tensions()[2] > 4_500
   school.cut_short(:stern_bank)
   school.advance(60s)
