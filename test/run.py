@@ -9,6 +9,7 @@ import subprocess
 import time
 
 PORT = int(os.environ["PORT"])
+IDS = itertools.count(1)
 
 
 @contextlib.contextmanager
@@ -37,6 +38,13 @@ def ask(client, request):
     return json.loads(client.recv(65535))
 
 
+def give(client, *commands):
+    """Sends each command with a rising id, expects it to be accepted, and returns the status."""
+    for command in commands:
+        assert ask(client, f"{next(IDS)} {command}")["ok"], command
+    return ask(client, "0 status")["status"]
+
+
 def keeps_real_time():
     with server(), connect() as client:
         started = time.monotonic()
@@ -50,10 +58,8 @@ def takes_the_largest_requests():
     with server("--paused"), connect() as client:
         client.send(b"1 ping".ljust(65507))
         assert ask(client, "2 ping".ljust(512)) == {"id": 2, "ok": True}
-        commands = ["level 6000", "current 3000 60", "move 5000 5000", "holding bow_bank 0"]
-        for i, command in enumerate(commands + ["advance 60"] * 10):
-            assert ask(client, f"{i} {command}")["ok"], command
-        assert ask(client, "20 relay bow_bank")["ok"] and ask(client, "21 advance 60")["ok"]
+        give(client, "level 6000", "current 3000 60", "move 5000 5000", "holding bow_bank 0")
+        give(client, *["advance 60"] * 10, "relay bow_bank", "advance 60")
 
         # Even with alarms on and the boat out, the status fits in one Ethernet frame.
         client.send(f"{2**63 - 1} status".encode())
@@ -64,31 +70,23 @@ def takes_the_largest_requests():
 
 def tends_the_longest_lines():
     with server("--paused"), connect() as client:
-        ids = itertools.count(1)
-
-        def give(*commands):
-            for command in commands:
-                assert ask(client, f"{next(ids)} {command}")["ok"], command
-            return ask(client, "0 status")["status"]
-
-        for winch in give()["winches"]:
+        for winch in give(client)["winches"]:
             name, paid_out = winch["name"], winch["paid_out_mm"]
-            give(f"length {name} 60000", f"pay {name} {56000 - paid_out}")
-        adrift = give(*["advance 60"] * 6)
+            give(client, f"length {name} 60000", f"pay {name} {56000 - paid_out}")
+        adrift = give(client, *["advance 60"] * 6)
         assert [winch["on_drum_mm"] for winch in adrift["winches"]] == [4000] * 4
-        back = give("move 0 0", *["advance 60"] * 15)
+        back = give(client, "move 0 0", *["advance 60"] * 15)
         assert back["hull"]["measured_mm"] == {"along": 0, "out": 0} and back["slipping"] == []
 
 
 def gives_way_to_the_shortest_line():
     with server("--paused"), connect() as client:
-        commands = [f"length {name} 60000" for name in ["bow_river", "stern_bank", "stern_river"]]
-        commands += ["level 3500", "pay bow_river 27000", "pay stern_bank 34000"]
-        commands += ["pay stern_river 27000", "haul bow_bank 15820"] + ["advance 60"] * 6
-        commands += ["length bow_bank 10000", "move 5000 5000"] + ["advance 60"] * 10
-        for i, command in enumerate(commands):
-            assert ask(client, f"{i} {command}")["ok"], command
-        winches = ask(client, "0 status")["status"]["winches"]
+        for name in ["bow_river", "stern_bank", "stern_river"]:
+            give(client, f"length {name} 60000")
+        give(client, "level 3500", "pay bow_river 27000", "pay stern_bank 34000")
+        give(client, "pay stern_river 27000", "haul bow_bank 15820", *["advance 60"] * 6)
+        give(client, "length bow_bank 10000", "move 5000 5000")
+        winches = give(client, *["advance 60"] * 10)["winches"]
         assert winches[0]["stopped_by"] == "reserved_turns"
         assert all(winch["tension_n"] <= 10_900 for winch in winches)
 
